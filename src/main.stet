@@ -1,0 +1,47 @@
+// The command. This is the only module that reads or writes anything.
+import cli
+import io
+import system
+import ./outline
+import ./pipeline
+
+// Draws a release pipeline as nested sequential and parallel blocks.
+data Options {
+  file: cli.FileOrDash?,  // the pipeline, as JSON (default: standard input)
+  out: cli.File?,         // save to this file (default: standard output)
+}
+
+Options is cli.Cli { file as "FILE", out as "-o --out" }
+
+fn report(exit_code: u8, message: Str) -> u8 {
+  io.report(exit_code, "pipeline-blocks: {system.unquoted_line(message)}")
+}
+
+fn read_input(options: Options) -> List<u8> {
+  path = if options.file is some(file) { file.path() } else { none }
+  if path is some(source) and options.out is some(out) and io.is_same_file(source, out.path()) {
+    fail WouldOverwrite {}
+  }
+
+  io.reader_or_stdin(path).read_all()
+}
+
+type WouldOverwrite {}
+
+fn main() -> u8 {
+  options = cli.read<Options>("pipeline-blocks") catch e { return cli.report(e) }
+  input = read_input(options) catch e {
+    return match e {
+      WouldOverwrite(_) => report(2, "--out would overwrite the pipeline")
+      io.Error(reason) => report(2, "{reason}")
+    }
+  }
+
+  release = pipeline.parse(input) catch problem { return report(1, problem.message()) }
+  output = outline.render(release)
+  io.save_or_print(options.out?.path(), add => add(output)) catch e {
+    return report(3, "can't write the diagram: {e}")
+  }
+
+  0
+}

@@ -1,0 +1,40 @@
+// These tests run the real main on a simulated machine.
+import server/scenarios { CommandResult, check_all_or_nothing, read_file, run_command }
+
+const two_jobs = `{"jobs": [{"name": "a", "status": "failed"}, {"name": "b", "needs": ["a"]}]}`
+
+fn with_tool(scene: fn()) {
+  scenarios.run(main, autostart: false, files: [("in", two_jobs), ("old", "old")], scene)
+}
+
+fn refusal(exit_code: u8, message: Str) -> CommandResult {
+  CommandResult { exit_code, stderr: "pipeline-blocks: {message}\n" }
+}
+
+test "it reads a file or standard input, and prints or saves" with scenarios {
+  with_tool(() => {
+    printed = run_command("in")
+    expect printed.exit_code == 0 and printed.stdout.contains("1 failed")
+    expect run_command("", input: two_jobs) == printed
+    expect run_command("-", input: two_jobs) == printed
+    expect run_command("in -o out") == CommandResult {}
+    expect read_file("out") == printed.stdout
+  })
+}
+
+test "each failure has its message and exit code" with scenarios {
+  with_tool(() => {
+    expect run_command("-o old", input: `{"jobs": [{"name": "a", "needs": ["a"]}]}`)
+      == refusal(1, `the waits go in a circle: "a" waits for "a"`)
+    expect run_command("", input: `{"jobs": [{"name": "a", "needs": ["b"]}]}`)
+      == refusal(1, `"a" waits for "b", but no job has that name`)
+    expect run_command("x") == refusal(2, `"x": no such file or folder`)
+    expect run_command("in -o ./in") == refusal(2, "--out would overwrite the pipeline")
+    expect run_command("in -o no/out").exit_code == 3
+    expect read_file("in") == two_jobs and read_file("old") == "old"
+  })
+}
+
+test "whatever fails, the saved diagram is the old one or the new one" with scenarios {
+  with_tool(() => check_all_or_nothing("in -o old"))
+}

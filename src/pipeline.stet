@@ -1,0 +1,105 @@
+// Reads a pipeline from JSON, and refuses one whose jobs can't be put in order.
+import graph
+import json { Json }
+import unicode
+
+pub table Status | symbol: Str {
+  passed         | "✓"
+  failed         | "✗"
+  running        | "▶"
+  pending        | "○"
+  skipped        | "–"
+  canceled       | "⊘"
+}
+
+pub Status is Json
+
+// A job's index in its pipeline.
+pub type JobId = Size
+
+pub data Job { name: Text, status: Status, needs: List<JobId> }
+
+// Each job comes after all that it needs. The numbering doesn't depend on the order of the file.
+pub type Pipeline { pub readonly title: Text, pub readonly jobs: List<Job> }
+
+type Name = Text where is_one_line(it), "must be one line of text, and not blank"
+
+fn is_one_line(text: Str) -> Bool {
+  not unicode.trim(text).is_empty() and not text.chars.any(c => c.is_unsafe_to_print())
+}
+
+// A job and a pipeline, as the file gives them.
+pub data Entry { name: Name, status: Status = :pending, needs: List<Name> = [] }
+pub data Source { title: Name = "Release pipeline", jobs: List<Entry> }
+
+pub Entry is Json
+pub Source is Json
+
+pub type Problem =
+  | malformed(reason: Text)
+  | repeated_name(name: Text)
+  | unknown_need(job: Text, need: Text)
+  | cycle(names: List<Text>)
+
+pub fn Problem.message(self) -> Text {
+  match self {
+    :malformed(reason) => reason
+    :repeated_name(name) => "two jobs are named \"{name}\""
+    :unknown_need(job, need) => "\"{job}\" waits for \"{need}\", but no job has that name"
+    :cycle(names) => {
+      circle = (names + [names[0]]).map(name => "\"{name}\"").join(" waits for ")
+      "the waits go in a circle: {circle}"
+    }
+  }
+}
+
+pub fn parse(input: [u8]) -> Pipeline {
+  source = json.decode_strict<Source>(input) catch e { fail Problem.malformed("{e}") }
+  Pipeline(source)
+}
+
+pub fn Pipeline.new(source: Source) -> Pipeline {
+  entries = source.jobs
+  needs = resolve_needs(entries)
+  depths = longest_paths(needs) catch cycle {
+    fail Problem.cycle(cycle.nodes.map(at => entries[at].name))
+  }
+
+  positions =
+    List.filled_by(entries.size, at => at).sorted_by(at => (depths[at], entries[at].name[..]))
+  var ids: List<JobId> = List.filled(entries.size, 0)
+  for id, at in positions { ids[at] = id }
+
+  jobs = positions.map(at => Job {
+    name: entries[at].name,
+    status: entries[at].status,
+    needs: Set.of(needs[at].map(need => ids[need])).keys().sorted(),
+  })
+
+  Pipeline { title: source.title, jobs }
+}
+
+// Returns, for each entry, the positions in the file of the entries that it needs.
+fn resolve_needs(entries: [Entry]) -> List<List<Int>> {
+  var positions = Map<Text, Int>()
+  for at, entry in entries {
+    if positions.has(entry.name) { fail Problem.repeated_name(entry.name) }
+    positions[entry.name] = at
+  }
+
+  entries.map(entry => entry.needs.map(need => {
+    positions.get(need) else fail Problem.unknown_need(entry.name, need)
+  }))
+}
+
+// Returns, for each item, how many items are in the longest chain of needs before it.
+pub fn longest_paths(needs: [List<Int>]) -> List<Int> {
+  var depths = List.filled(needs.size, 0)
+  for item in graph.Graph.of_lists(needs).reverse_toposort() {
+    for need in needs[item] { depths[item] = max(depths[item], depths[need] + 1) }
+  }
+
+  depths
+}
+
+pub fn Pipeline.count(self, status: Status) -> Int { @jobs.count(job => job.status == status) }

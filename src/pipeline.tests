@@ -1,0 +1,32 @@
+import ./samples { sketch }
+
+test "jobs are numbered after what they need, whatever the file's order" {
+  jobs = sketch("a<z,m,z m<z z").jobs
+  expect jobs.map(job => job.name) == ["z", "m", "a"]
+  expect jobs[2].needs == [0, 1]
+  expect jobs == sketch("z m<z a<m,z").jobs
+}
+
+test "only a job's name is required" {
+  read = parse(`{"jobs": [{"name": "lint"}]}`)
+  expect read.title == "Release pipeline"
+  expect read.jobs[0].status == :pending and read.jobs[0].needs.is_empty()
+}
+
+test "jobs that can't be put in order are refused" {
+  expect sketch("a a") fails Problem.repeated_name("a")
+  expect sketch("a<b") fails Problem.unknown_need("a", "b")
+  expect sketch("a<a") fails Problem.cycle(["a"])
+  expect sketch("a<c b<a c<b d<a") fails Problem.cycle(["a", "c", "b"])
+}
+
+test "a misspelled field or status is refused, so that no wait or failure is lost" {
+  job = each(
+    `{"name": "a", "need": ["b"]}`,
+    `{"name": "a", "status": "faild"}`,
+    `{"name": "a", "status": "failed", "status": "passed"}`,
+    `{"name": " "}`,
+    `{"name": "a\nb"}`,
+  )
+  expect parse("\{\"jobs\": [{job}]}") fails Problem.malformed(_)
+}

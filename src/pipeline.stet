@@ -103,3 +103,5 @@ pub fn longest_paths(needs: [List<Int>]) -> List<Int> {
 }
 
 pub fn Pipeline.count(self, status: Status) -> Int { @jobs.count(job => job.status == status) }
+
+pub fn Pipeline.needs(self) -> List<List<JobId>> { @jobs.map(job => job.needs) }

@@ -1,0 +1,103 @@
+// Which jobs come before which, directly or through other jobs.
+import bitset { BitSet }
+import ./pipeline { JobId, Pipeline }
+
+// The job `to` can't start until the job `from` has finished.
+pub data Wait { from: JobId, to: JobId }
+
+// Whether `job` waits for `other`, where `needs` lists what each job directly waits for.
+pub spec fn waits_for(needs: [List<JobId>], job: Int, other: Int) -> Bool {
+  decreases max(job, 0)
+
+  0 <= job < needs.size and any need in needs[job] {
+    need < job and (need == other or waits_for(needs, need, other))
+  }
+}
+
+// Whether every job has a higher number than all that it needs, which rules out a cycle.
+pub fn is_forward(needs: [List<JobId>]) -> Bool {
+  every job, direct in needs { direct.all(need => need < job) }
+}
+
+// Returns, for each job, all the jobs that it waits for.
+fn ancestors(needs: [List<JobId>]) -> List<BitSet> {
+  require is_forward(needs)
+  claim result.size == needs.size
+  claim every job in 0..needs.size {
+    every other: Int { result[job].has(other) == waits_for(needs, job, other) }
+  }
+
+  var found = List<BitSet>()
+  for job, direct in needs {
+    invariant found.size == job
+    invariant every done in 0..job {
+      every other: Int { found[done].has(other) == waits_for(needs, done, other) }
+    }
+
+    var earlier = BitSet.new()
+    for at, need in direct {
+      invariant every other: Int {
+        earlier.has(other)
+          == any i in 0..at { direct[i] == other or waits_for(needs, direct[i], other) }
+      }
+
+      earlier.add(need)
+      earlier.add_all(found[need])
+    }
+
+    found.push(earlier)
+  }
+
+  found
+}
+
+pub spec fn same_ordering(a: [List<JobId>], b: [List<JobId>]) -> Bool {
+  a.size == b.size and every job in 0..a.size {
+    every other: Int { waits_for(a, job, other) == waits_for(b, job, other) }
+  }
+}
+
+// Whether two lists of direct waits imply just the same waits.
+pub fn is_same_ordering(a: [List<JobId>], b: [List<JobId>]) -> Bool {
+  claim result == (is_forward(a) and is_forward(b) and same_ordering(a, b))
+
+  if a.size != b.size or not is_forward(a) or not is_forward(b) { return false }
+  left = ancestors(a)
+  right = ancestors(b)
+  for job in 0..a.size {
+    invariant every done in 0..job {
+      every other: Int { waits_for(a, done, other) == waits_for(b, done, other) }
+    }
+
+    if not left[job].has_all(right[job]) or not right[job].has_all(left[job]) { return false }
+  }
+
+  true
+}
+
+// Each list has an item for each job.
+pub type Ordering {
+  pub readonly earlier: List<BitSet>,
+  pub readonly later: List<BitSet>,
+  // A job's needs, without those that its other needs already imply.
+  pub readonly essential: List<List<JobId>>,
+}
+
+pub fn Ordering.new(pipeline: Pipeline) -> Ordering {
+  needs = pipeline.needs()
+  earlier = ancestors(needs)
+  var later = List.filled(needs.size, BitSet.new())
+  for job, others in earlier {
+    for other in others.iter() { later[other].add(job) }
+  }
+
+  essential = needs.map(direct => {
+    var implied = BitSet.new()
+    for need in direct { implied.add_all(earlier[need]) }
+    direct.filter(need => not implied.has(need))
+  })
+
+  Ordering { earlier, later, essential }
+}
+
+pub fn Ordering.is_before(self, first: JobId, second: JobId) -> Bool { @earlier[second].has(first) }

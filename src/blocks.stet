@@ -1,0 +1,76 @@
+// The nested blocks of a diagram, and the waits that they stand for.
+import ./ordering { Wait }
+import ./pipeline { JobId }
+
+// A box in the picture, with a status dot for each of its jobs.
+pub type Card = List<JobId> where it.size > 0
+
+pub type Block =
+  | card(Card)
+  | series(stages: List<Block>)   // Each stage waits for all of the one before it.
+  | parallel(lanes: List<Block>)  // No lane waits for another.
+
+// Joins blocks one after another, with no needless nesting.
+pub fn in_series(stages: [Block]) -> Block {
+  flat = stages.flat_map(stage => if stage is :series(inner) { inner } else { [stage] })
+  if flat is [only] { only } else { :series(flat) }
+}
+
+// Puts blocks side by side, with no needless nesting. The largest goes first, on the main line.
+pub fn in_parallel(lanes: [Block]) -> Block {
+  flat = lanes.flat_map(lane => lane.lanes()).sorted_by(lane => {
+    jobs = lane.jobs()
+    (-jobs.size, jobs[0])
+  })
+
+  if flat is [only] { only } else { :parallel(flat) }
+}
+
+pub fn Block.lanes(self) -> List<Block> {
+  if self is :parallel(lanes) { lanes } else { [self] }
+}
+
+// Returns the cards in reading order.
+pub fn Block.cards(self) -> List<Card> {
+  match self {
+    :card(jobs) => [jobs]
+    :series(parts) | :parallel(parts) => parts.flat_map(part => part.cards())
+  }
+}
+
+pub fn Block.jobs(self) -> List<JobId> { @cards().flat_map(card => card) }
+
+type Side = start | finish
+
+// Returns the cards that the block starts with, or finishes with.
+fn Block.cards_at(self, side: Side) -> List<Card> {
+  match self {
+    :card(jobs) => [jobs]
+    :series(stages) => stages[if side == :start { 0 } else { stages.size - 1 }].cards_at(side)
+    :parallel(lanes) => lanes.flat_map(lane => lane.cards_at(side))
+  }
+}
+
+// Returns the direct waits that someone who follows the block's lines would see.
+pub fn Block.waits(self) -> List<Wait> {
+  var waits = List<Wait>()
+  @add_waits(edit waits)
+  waits
+}
+
+fn Block.add_waits(self, edit waits: List<Wait>) {
+  match self {
+    :card(_) => {}
+    :parallel(lanes) => for lane in lanes { lane.add_waits(edit waits) }
+    :series(stages) => for at, stage in stages {
+      stage.add_waits(edit waits)
+      if at == 0 { continue }
+      targets = stage.cards_at(:start)
+      for source in stages[at - 1].cards_at(:finish) {
+        for target in targets {
+          waits.append(source.flat_map(from => target.map(to => Wait { from, to })))
+        }
+      }
+    }
+  }
+}

@@ -14,3 +14,18 @@ pub fn sketch(text: Str) -> Pipeline {
 
   Pipeline(Source { jobs })
 }
+
+// A slow model: `result[a][b]` says whether job a has to finish before job b starts.
+pub fn all_orderings(needs: [List<Size>]) -> List<List<Bool>> {
+  count = needs.size
+  var before = List.filled_by(count, a => List.filled_by(count, b => needs[b].has(a)))
+  for via in 0..count {
+    for a in 0..count {
+      for b in 0..count {
+        if before[a][via] and before[via][b] { before[a][b] = true }
+      }
+    }
+  }
+
+  before
+}

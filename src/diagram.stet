@@ -1,0 +1,39 @@
+// A diagram is found by heuristics, and then checked against its pipeline. This module is the only
+// way to make one, so nothing is printed without that check.
+import ./arrows
+import ./blocks { Block }
+import ./nesting
+import ./ordering { Ordering, Wait }
+import ./pipeline { JobId, Pipeline }
+
+pub type Diagram { pub readonly root: Block, pub readonly arrows: List<Wait> }
+
+pub fn Diagram.new(pipeline: Pipeline) -> Diagram {
+  // The blocks and arrows imply every wait of the pipeline, and no other.
+  claim ordering.same_ordering(result.shown_needs(pipeline.jobs.size), pipeline.needs())
+
+  // Every job has one status dot.
+  claim is_each_job_once(result.root.jobs(), pipeline.jobs.size)
+
+  order = Ordering(pipeline)
+  root = nesting.nest(order)
+  diagram = Diagram { root, arrows: arrows.leftover_waits(order, root) }
+  if not diagram.is_true_to(pipeline) { panic("the diagram doesn't match its pipeline") }
+  diagram
+}
+
+fn Diagram.is_true_to(self, pipeline: Pipeline) -> Bool {
+  is_each_job_once(@root.jobs(), pipeline.jobs.size)
+    and ordering.is_same_ordering(@shown_needs(pipeline.jobs.size), pipeline.needs())
+}
+
+fn is_each_job_once(dots: [JobId], job_count: Size) -> Bool {
+  dots.size == job_count and every job in 0..job_count { dots.count(dot => dot == job) == 1 }
+}
+
+// Returns, for each job, the jobs that a line or an arrow leads to it from.
+fn Diagram.shown_needs(self, job_count: Size) -> List<List<JobId>> {
+  var needs = List.filled(job_count, List<JobId>())
+  for wait in @root.waits() + @arrows { needs[wait.to].push(wait.from) }
+  needs
+}

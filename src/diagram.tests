@@ -1,0 +1,73 @@
+import random
+import ./pipeline { Entry, Source }
+import ./samples { all_orderings, sketch }
+
+// Makes a pipeline in which each job waits for the earlier ones that `has_wait` picks.
+fn numbered_jobs(count: Size, has_wait: fn() -> Bool) -> Pipeline {
+  jobs = List.filled_by(count, job => Entry {
+    name: "j{job}",
+    needs: List.filled_by(job, need => need).filter(_ => has_wait()).map(need => "j{need}"),
+  })
+
+  Pipeline(Source { jobs })
+}
+
+// An ordering nests exactly when no four of its jobs make an N (Valdes, Tarjan and Lawler, 1982).
+fn has_n_shape(before: [List<Bool>]) -> Bool {
+  jobs = List.filled_by(before.size, job => job)
+  jobs.any(a => jobs.any(b => jobs.any(c => jobs.any(d => {
+    before[a][c]
+      and before[b][c]
+      and before[b][d]
+      and [(a, b), (c, d), (a, d)].all(((x, y)) => not before[x][y] and not before[y][x])
+  }))))
+}
+
+fn expect_exact(release: Pipeline, diagram: Diagram) {
+  count = release.jobs.size
+  before = all_orderings(release.needs())
+  expect all_orderings(diagram.shown_needs(count)) == before
+  expect diagram.root.jobs().sorted() == List.filled_by(count, job => job)
+  for at in 0..diagram.arrows.size {
+    fewer = Diagram { ..diagram, arrows: diagram.arrows[..at] + diagram.arrows[at + 1..] }
+    expect all_orderings(fewer.shown_needs(count)) != before
+  }
+}
+
+test "every pipeline of five jobs is drawn exactly, with arrows only if it can't nest" {
+  for choices in 0..1024 {
+    var bits = choices * 2
+    release = numbered_jobs(5, () => {
+      bits /= 2
+      bits % 2 == 1
+    })
+
+    diagram = Diagram(release)
+    expect_exact(release, diagram)
+    expect diagram.arrows.is_empty() == not has_n_shape(all_orderings(release.needs()))
+  }
+}
+
+test "larger pipelines are drawn exactly, with no needless arrow" (seed: u32) {
+  var rng = random.new(seed)
+  density = rng.float() / 2.0
+  release = numbered_jobs(rng.below(25), () => rng.chance(density))
+  expect_exact(release, Diagram(release))
+}
+
+test "the check refuses a lost or invented wait, and a lost or repeated job" {
+  release = sketch("a b c<a")
+  (a, b, c) = (Block.card([0]), Block.card([1]), Block.card([2]))
+  right = Diagram { root: :parallel([a, b, c]), arrows: [Wait { from: 0, to: 2 }] }
+  expect right.is_true_to(release)
+
+  wrong = each(
+    Block.parallel([a, b, c]),
+    Block.series([:parallel([a, b]), c]),
+    Block.parallel([:series([c, a]), b]),
+    Block.series([a, c]),
+    Block.parallel([:series([a, c]), a]),
+    Block.parallel([:series([a, c]), b, b]),
+  )
+  expect not Diagram { root: wrong, arrows: [] }.is_true_to(release)
+}

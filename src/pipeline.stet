@@ -2,6 +2,7 @@
 import graph
 import json { Json }
 import unicode
+import ./platforms
 
 pub table Status | symbol: Str {
   passed         | "✓"
@@ -17,7 +18,8 @@ pub Status is Json
 // A job's index in its pipeline.
 pub type JobId = Size
 
-pub data Job { name: Text, status: Status, needs: List<JobId> }
+// `step` is the name without its platform.
+pub data Job { name: Text, step: Text, platform: Text?, status: Status, needs: List<JobId> }
 
 // Each job comes after all that it needs. The numbering doesn't depend on the order of the file.
 pub type Pipeline { pub readonly title: Text, pub readonly jobs: List<Job> }
@@ -30,7 +32,12 @@ fn is_one_line(text: Str) -> Bool {
 
 // A job and a pipeline, as the file gives them.
 pub data Entry { name: Name, status: Status = :pending, needs: List<Name> = [] }
-pub data Source { title: Name = "Release pipeline", jobs: List<Entry> }
+
+pub data Source {
+  title: Name = "Release pipeline",
+  platforms: List<Name>? = none,
+  jobs: List<Entry>,
+}
 
 pub Entry is Json
 pub Source is Json
@@ -70,10 +77,22 @@ pub fn Pipeline.new(source: Source) -> Pipeline {
   var ids: List<JobId> = List.filled(entries.size, 0)
   for id, at in positions { ids[at] = id }
 
-  jobs = positions.map(at => Job {
-    name: entries[at].name,
-    status: entries[at].status,
-    needs: Set.of(needs[at].map(need => ids[need])).keys().sorted(),
+  known = if source.platforms is some(names) {
+    names.map(name => "{name}")
+  } else {
+    platforms.usual
+  }
+
+  jobs = positions.map(at => {
+    entry = entries[at]
+    parts = platforms.split(entry.name, known)
+    Job {
+      name: entry.name,
+      step: parts.step,
+      platform: parts.platform,
+      status: entry.status,
+      needs: Set.of(needs[at].map(need => ids[need])).keys().sorted(),
+    }
   })
 
   Pipeline { title: source.title, jobs }

@@ -1,0 +1,62 @@
+// Finds the platform in a job's name.
+
+pub const usual: List<Text> = [
+  "linux", "ubuntu", "alpine", "macos", "mac", "darwin", "osx", "windows", "win", "win32", "win64",
+  "android", "ios", "freebsd", "wasm", "x86", "x64", "x86_64", "amd64", "arm", "armv7", "arm64",
+  "aarch64", "riscv64",
+]
+
+// A name in two parts, so that "build-linux-x64" is the step "build" on the platform "linux-x64".
+pub data Parts { step: Text, platform: Text? }
+
+const separators = ascii_set(" -_.,:/")
+
+// Takes out each platform that's a whole word of the name, in either case.
+pub fn split(name: Str, platforms: [Text]) -> Parts {
+  require platforms.all(platform => not platform.is_empty())
+
+  var step: Text = name, found = List<Text>()
+  while find_word(step, platforms) is some((start, end)) {
+    found.push(step[start..end].lower_ascii())
+    step = close_gap(step[..start], step[end..])
+  }
+
+  Parts {
+    step: if step.is_empty() { "*" } else { step },
+    platform: if found.is_empty() { none } else { found.join("-") },
+  }
+}
+
+// Returns where the first of the words starts and ends. Of "x86" and "x86_64", the longer wins.
+fn find_word(text: [u8], words: [Text]) -> (Int, Int)? {
+  for start in 0..text.size {
+    if is_in_word(text, start - 1) { continue }
+    ends = words.filter_map(word => {
+      end = start + word.size
+      is_match = (try text.slice(start, end)).equals_no_case_ascii(word)
+      if is_match and not is_in_word(text, end) { end } else { none }
+    })
+
+    if ends.max() is some(end) { return (start, end) }
+  }
+
+  none
+}
+
+fn is_in_word(text: [u8], at: Int) -> Bool {
+  text.get(at) is some(byte) and (byte.is_letter() or byte.is_digit() or byte >= 0x80)
+}
+
+// Joins what was on each side of a platform, without the punctuation that set it off.
+fn close_gap(before: Str, after: Str) -> Text {
+  for (open, close) in [("(", ")"), ("[", "]")] {
+    if before.strip_suffix(open) is some(left) and after.strip_prefix(close) is some(right) {
+      return "{left.trim_end()}{right}"
+    }
+  }
+
+  var end = before.size
+  while end > 0 and separators.has(before[end - 1]) { end -= 1 }
+  start = if end < before.size { 0 } else { after.skip(0, separators) }
+  "{before[..end]}{after[start..]}"
+}

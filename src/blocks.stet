@@ -7,8 +7,9 @@ pub type Card = List<JobId> where it.size > 0
 
 pub type Block =
   | card(Card)
-  | series(stages: List<Block>)   // Each stage waits for all of the one before it.
+  | series(stages: List<Block>)  // Each stage waits for all of the one before it.
   | parallel(lanes: List<Block>)  // No lane waits for another.
+  | fold(Block)  // Chains side by side. The nth job of each card is in the nth chain.
 
 // Joins blocks one after another, with no needless nesting.
 pub fn in_series(stages: [Block]) -> Block {
@@ -35,6 +36,7 @@ pub fn Block.cards(self) -> List<Card> {
   match self {
     :card(jobs) => [jobs]
     :series(parts) | :parallel(parts) => parts.flat_map(part => part.cards())
+    :fold(inner) => inner.cards()
   }
 }
 
@@ -48,28 +50,41 @@ fn Block.cards_at(self, side: Side) -> List<Card> {
     :card(jobs) => [jobs]
     :series(stages) => stages[if side == :start { 0 } else { stages.size - 1 }].cards_at(side)
     :parallel(lanes) => lanes.flat_map(lane => lane.cards_at(side))
+    :fold(inner) => inner.cards_at(side)
+  }
+}
+
+// What a line between two cards means: that all the jobs of one wait for all those of the other,
+// or that each waits for the one on its own platform.
+pub type Pairing = all_to_all | per_platform
+
+pub fn Pairing.waits(self, sources: [JobId], targets: [JobId]) -> List<Wait> {
+  require self == :all_to_all or sources.size == targets.size
+
+  match self {
+    :all_to_all => sources.flat_map(from => targets.map(to => Wait { from, to }))
+    :per_platform => List.filled_by(sources.size, at => Wait { from: sources[at], to: targets[at] })
   }
 }
 
 // Returns the direct waits that someone who follows the block's lines would see.
 pub fn Block.waits(self) -> List<Wait> {
   var waits = List<Wait>()
-  @add_waits(edit waits)
+  @add_waits(:all_to_all, edit waits)
   waits
 }
 
-fn Block.add_waits(self, edit waits: List<Wait>) {
+fn Block.add_waits(self, pairing: Pairing, edit waits: List<Wait>) {
   match self {
     :card(_) => {}
-    :parallel(lanes) => for lane in lanes { lane.add_waits(edit waits) }
+    :fold(inner) => inner.add_waits(:per_platform, edit waits)
+    :parallel(lanes) => for lane in lanes { lane.add_waits(pairing, edit waits) }
     :series(stages) => for at, stage in stages {
-      stage.add_waits(edit waits)
+      stage.add_waits(pairing, edit waits)
       if at == 0 { continue }
       targets = stage.cards_at(:start)
       for source in stages[at - 1].cards_at(:finish) {
-        for target in targets {
-          waits.append(source.flat_map(from => target.map(to => Wait { from, to })))
-        }
+        for target in targets { waits.append(pairing.waits(source, target)) }
       }
     }
   }

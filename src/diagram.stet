@@ -2,6 +2,7 @@
 // way to make one, so nothing is printed without that check.
 import ./arrows
 import ./blocks { Block }
+import ./folding
 import ./nesting
 import ./ordering { Ordering, Wait }
 import ./pipeline { JobId, Pipeline }
@@ -16,7 +17,7 @@ pub fn Diagram.new(pipeline: Pipeline) -> Diagram {
   claim is_each_job_once(result.root.jobs(), pipeline.jobs.size)
 
   order = Ordering(pipeline)
-  root = nesting.nest(order)
+  root = folding.fold(pipeline.jobs, order, nesting.nest(order))
   diagram = Diagram { root, arrows: arrows.leftover_waits(order, root) }
   if not diagram.is_true_to(pipeline) { panic("the diagram doesn't match its pipeline") }
   diagram

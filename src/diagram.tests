@@ -1,6 +1,6 @@
 import random
 import ./pipeline { Entry, Source }
-import ./samples { all_orderings, sketch }
+import ./samples { all_orderings, random_release, sketch }
 
 // Makes a pipeline in which each job waits for the earlier ones that `has_wait` picks.
 fn numbered_jobs(count: Size, has_wait: fn() -> Bool) -> Pipeline {
@@ -52,6 +52,11 @@ test "larger pipelines are drawn exactly, with no needless arrow" (seed: u32) {
   var rng = random.new(seed)
   density = rng.float() / 2.0
   release = numbered_jobs(rng.below(25), () => rng.chance(density))
+  expect_exact(release, Diagram(release))
+}
+
+test "folded pipelines are drawn exactly, with no needless arrow" (seed: u32) {
+  release = random_release(seed)
   expect_exact(release, Diagram(release))
 }
 

@@ -1,13 +1,4 @@
-import ./pipeline { Pipeline }
-import ./samples { sketch }
-
-fn formula(release: Pipeline, block: Block) -> Text {
-  match block {
-    :card(jobs) => jobs.map(job => release.jobs[job].name).join("+")
-    :series(stages) => stages.map(stage => formula(release, stage)).join(" ")
-    :parallel(lanes) => "({lanes.map(lane => formula(release, lane)).join(" | ")})"
-  }
-}
+import ./samples { formula, sketch }
 
 fn nested(text: Str) -> Text {
   release = sketch(text)

@@ -1,7 +1,10 @@
 // Pipelines for the tests of every module.
-import ./pipeline { Entry, Pipeline, Source }
+import random
+import ./blocks { Block }
+import ./pipeline { Entry, Pipeline, Source, Status }
 
-// Reads a shorthand in which "a b! c<a,b" means that b failed, and that c waits for a and b.
+// Reads a shorthand in which "a b! c<a,b" means that b failed, and that c waits for a and b. The
+// platforms are x, y and z.
 pub fn sketch(text: Str) -> Pipeline {
   jobs = text.words().map(word => {
     (name, needs) = word.cut('<')
@@ -12,7 +15,7 @@ pub fn sketch(text: Str) -> Pipeline {
     }
   })
 
-  Pipeline(Source { jobs })
+  Pipeline(Source { platforms: ["x", "y", "z"], jobs })
 }
 
 // A slow model: `result[a][b]` says whether job a has to finish before job b starts.
@@ -28,4 +31,42 @@ pub fn all_orderings(needs: [List<Size>]) -> List<List<Bool>> {
   }
 
   before
+}
+
+// Writes a series as a b, a parallel block as (a | b), and a fold as [a.x+a.y].
+pub fn formula(release: Pipeline, block: Block) -> Text {
+  match block {
+    :card(jobs) => jobs.map(job => release.jobs[job].name).join("+")
+    :fold(inner) => "[{formula(release, inner)}]"
+    :series(stages) => stages.map(stage => formula(release, stage)).join(" ")
+    :parallel(lanes) => "({lanes.map(lane => formula(release, lane)).join(" | ")})"
+  }
+}
+
+// Makes a pipeline in which most steps run on most platforms, and a few waits break the pattern.
+pub fn random_release(seed: u32) -> Pipeline {
+  var rng = random.new(seed), jobs = List<Entry>(), made = List<(Int, Text)>()
+  noise = F64(rng.below(3)) * 0.03
+  for step in 0..rng.between(2, 9) {
+    needs_step = List.filled_by(step, _ => rng.chance(0.4))
+    suffixes: List<Text> = if rng.chance(0.75) { [".x", ".y", ".z"] } else { [""] }
+    for suffix in suffixes.filter(_ => not rng.chance(noise)) {
+      needs = made.filter(((earlier, other)) => {
+        is_usual = earlier < step
+          and needs_step[earlier]
+          and (other == suffix or other == "" or suffix == "")
+        is_usual != rng.chance(noise)
+      })
+
+      jobs.push(Entry {
+        name: "s{step}{suffix}",
+        status: Status.all[rng.below(Status.all.size)],
+        needs: needs.map(((earlier, other)) => "s{earlier}{other}"),
+      })
+
+      made.push((step, suffix))
+    }
+  }
+
+  Pipeline(Source { platforms: ["x", "y", "z"], jobs })
 }

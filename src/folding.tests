@@ -1,0 +1,54 @@
+import ./diagram { Diagram }
+import ./samples { all_orderings, formula, random_release, sketch }
+
+fn folded(text: Str) -> Text {
+  release = sketch(text)
+  formula(release, Diagram(release).root)
+}
+
+test "chains that differ only by platform fold" {
+  expect folded("a.y a.x") == "[a.x+a.y]"
+  expect folded("s a.x<s a.y<s b.x<a.x b.y<a.y t<b.x,b.y") == "s [a.x+a.y b.x+b.y] t"
+  expect folded("a.x a.y b.x<a.x,a.y b.y<a.x,a.y") == "[a.x+a.y] [b.x+b.y]"
+  expect folded("a.x a.y b.x<a.x b.y<a.y c.x<a.x c.y<a.y") == "[a.x+a.y (b.x+b.y | c.x+c.y)]"
+  expect folded("a.x a.y a.z b.z<a.z") == "([a.x+a.y] | a.z b.z)"
+}
+
+test "chains that differ in anything else don't fold" {
+  text = each(
+    "a.x b.y",                                  // the step
+    "a.x x.a",                                  // two spellings on one platform
+    "a.x b.x<a.x b.y a.y<b.y",                  // the order
+    "a.x b.x<a.x c.x<a.x a.y b.y<a.y c.y<b.y",  // a fork
+    "a.x b.y<a.x a.y b.x<a.y",                  // a change of platform
+    // a leftover
+    "a.x b.x c.x<a.x d.x<a.x,b.x e.x<c.x,d.x a.y b.y c.y<a.y d.y<a.y e.y<b.y,c.y,d.y",
+  )
+  expect not folded(text).contains("[")
+}
+
+fn folds_in(block: Block) -> List<Block> {
+  match block {
+    :card(_) => []
+    :fold(_) => [block]
+    :series(parts) | :parallel(parts) => parts.flat_map(part => folds_in(part))
+  }
+}
+
+test "in any fold, each platform has the same steps in the same order" (seed: u32) {
+  release = random_release(seed)
+  jobs = release.jobs
+  before = all_orderings(release.needs())
+  for row in folds_in(Diagram(release).root) {
+    cards = row.cards()
+    platforms = cards[0].filter_map(id => jobs[id].platform)
+    expect Set.of(platforms).size == cards[0].size and platforms.size > 1
+    for card in cards {
+      expect card.filter_map(id => jobs[id].platform) == platforms
+      for at, id in card {
+        expect jobs[id].step == jobs[card[0]].step
+        expect cards.all(other => before[id][other[at]] == before[card[0]][other[0]])
+      }
+    }
+  }
+}

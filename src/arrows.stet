@@ -1,11 +1,60 @@
 // The extra arrows, which stand for the waits that the blocks leave out.
 import bitset { BitSet }
-import ./blocks { Block }
+import ./blocks { Block, Card, Pairing }
 import ./ordering { Ordering, Wait }
+import ./pipeline { Job, JobId }
 import ./tangles
 
+// Each end is one job or a whole card. If the arrow is per platform, the ends are the jobs on all
+// the platforms that its two cards share.
+pub data Arrow { from: List<JobId>, to: List<JobId>, pairing: Pairing = :all_to_all }
+
+pub fn Arrow.waits(self) -> List<Wait> { @pairing.waits(@from, @to) }
+
+pub fn needed(jobs: [Job], order: Ordering, block: Block) -> List<Arrow> {
+  cards = block.cards()
+  index = blocks.CardIndex(cards)
+  leftovers = leftover_waits(order, block)
+  var undrawn = Set.of(leftovers), arrows = List<Arrow>()
+  for wait in leftovers {
+    if not undrawn.has(wait) { continue }
+    for arrow in arrows_for(
+      jobs,
+      wait,
+      cards[index.card_of(wait.from)],
+      cards[index.card_of(wait.to)],
+    ) {
+      waits = arrow.waits()
+      if not waits.all(each => undrawn.has(each)) { continue }
+      for drawn in waits { undrawn.swap_remove(drawn) }
+      arrows.push(arrow)
+      break
+    }
+  }
+
+  arrows
+}
+
 // No other waits imply an essential one, so the blocks either show it directly or not at all.
-pub fn leftover_waits(order: Ordering, block: Block) -> List<Wait> {
+fn leftover_waits(order: Ordering, block: Block) -> List<Wait> {
   shown = Set.of(block.waits())
   tangles.waits_within(order, BitSet.of(block.jobs())).filter(wait => not shown.has(wait))
+}
+
+// Returns the arrows that could stand for a wait between two cards, those that say the most first.
+fn arrows_for(jobs: [Job], wait: Wait, source: Card, target: Card) -> List<Arrow> {
+  var arrows: List<Arrow> = [
+    Arrow { from: source, to: target },
+    Arrow { from: [wait.from], to: target },
+    Arrow { from: source, to: [wait.to] },
+  ]
+
+  // Both cards are sorted by platform, so the jobs that are kept pair up.
+  from = source.filter(id => target.any(other => jobs[other].platform == jobs[id].platform))
+  to = target.filter(id => source.any(other => jobs[other].platform == jobs[id].platform))
+  if from.size > 1 and jobs[wait.from].platform == jobs[wait.to].platform {
+    arrows.push(Arrow { from, to, pairing: :per_platform })
+  }
+
+  arrows + [Arrow { from: [wait.from], to: [wait.to] }]
 }

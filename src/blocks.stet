@@ -89,3 +89,19 @@ fn Block.add_waits(self, pairing: Pairing, edit waits: List<Wait>) {
     }
   }
 }
+
+// Finds a job's card in a list of cards.
+pub type CardIndex { positions: Map<JobId, Size> }
+
+pub fn CardIndex.new(cards: [Card]) -> CardIndex {
+  var positions = Map<JobId, Size>()
+  for at, card in cards {
+    for job in card { positions[job] = at }
+  }
+
+  CardIndex { positions }
+}
+
+pub fn CardIndex.card_of(self, job: JobId) -> Size {
+  @positions.get(job) else panic("every job is on a card")
+}

@@ -1,13 +1,13 @@
 // A diagram is found by heuristics, and then checked against its pipeline. This module is the only
 // way to make one, so nothing is printed without that check.
-import ./arrows
+import ./arrows { Arrow }
 import ./blocks { Block }
 import ./folding
 import ./nesting
-import ./ordering { Ordering, Wait }
+import ./ordering { Ordering }
 import ./pipeline { JobId, Pipeline }
 
-pub type Diagram { pub readonly root: Block, pub readonly arrows: List<Wait> }
+pub type Diagram { pub readonly root: Block, pub readonly arrows: List<Arrow> }
 
 pub fn Diagram.new(pipeline: Pipeline) -> Diagram {
   // The blocks and arrows imply every wait of the pipeline, and no other.
@@ -18,7 +18,7 @@ pub fn Diagram.new(pipeline: Pipeline) -> Diagram {
 
   order = Ordering(pipeline)
   root = folding.fold(pipeline.jobs, order, nesting.nest(order))
-  diagram = Diagram { root, arrows: arrows.leftover_waits(order, root) }
+  diagram = Diagram { root, arrows: arrows.needed(pipeline.jobs, order, root) }
   if not diagram.is_true_to(pipeline) { panic("the diagram doesn't match its pipeline") }
   diagram
 }
@@ -35,6 +35,9 @@ fn is_each_job_once(dots: [JobId], job_count: Size) -> Bool {
 // Returns, for each job, the jobs that a line or an arrow leads to it from.
 fn Diagram.shown_needs(self, job_count: Size) -> List<List<JobId>> {
   var needs = List.filled(job_count, List<JobId>())
-  for wait in @root.waits() + @arrows { needs[wait.to].push(wait.from) }
+  for wait in @root.waits() + @arrows.flat_map(arrow => arrow.waits()) {
+    needs[wait.to].push(wait.from)
+  }
+
   needs
 }

@@ -63,7 +63,7 @@ test "folded pipelines are drawn exactly, with no needless arrow" (seed: u32) {
 test "the check refuses a lost or invented wait, and a lost or repeated job" {
   release = sketch("a b c<a")
   (a, b, c) = (Block.card([0]), Block.card([1]), Block.card([2]))
-  right = Diagram { root: :parallel([a, b, c]), arrows: [Wait { from: 0, to: 2 }] }
+  right = Diagram { root: :parallel([a, b, c]), arrows: [Arrow { from: [0], to: [2] }] }
   expect right.is_true_to(release)
 
   wrong = each(

@@ -2,6 +2,7 @@
 import cli
 import io
 import system
+import ./diagram { Diagram }
 import ./outline
 import ./pipeline
 
@@ -38,7 +39,7 @@ fn main() -> u8 {
   }
 
   release = pipeline.parse(input) catch problem { return report(1, problem.message()) }
-  output = outline.render(release)
+  output = outline.render(release, Diagram(release))
   io.save_or_print(options.out?.path(), add => add(output)) catch e {
     return report(3, "can't write the diagram: {e}")
   }

@@ -1,7 +1,17 @@
-// Writes a pipeline as text, for a terminal or a log.
-import ./pipeline { Pipeline, Status }
+// Writes a diagram as text, for a terminal or a log.
+import ./arrows { Arrow }
+import ./blocks { Block, Card }
+import ./diagram { Diagram }
+import ./labels
+import ./pipeline { Job, JobId, Pipeline, Status }
 
-pub fn render(pipeline: Pipeline) -> Text { heading(pipeline) + "\n" }
+pub fn render(pipeline: Pipeline, diagram: Diagram) -> Text {
+  var lines: List<Text> = [heading(pipeline)]
+  if not pipeline.jobs.is_empty() { lines.append(block_lines(pipeline.jobs, diagram.root)) }
+  if not diagram.arrows.is_empty() { lines.push("extra waits") }
+  for arrow in diagram.arrows { lines.push(arrow_line(pipeline.jobs, arrow)) }
+  lines.join("\n") + "\n"
+}
 
 fn heading(pipeline: Pipeline) -> Text {
   var text = "{pipeline.title}: {pipeline.jobs.size.with_noun("job", "jobs")}"
@@ -12,3 +22,41 @@ fn heading(pipeline: Pipeline) -> Text {
 
   text
 }
+
+fn block_lines(jobs: [Job], block: Block) -> List<Text> {
+  match block {
+    :card(card) => [card_line(jobs, card)]
+    :series(stages) => branch(jobs, "in order", stages)
+    :parallel(lanes) => branch(jobs, "side by side", lanes)
+    :fold(inner) => {
+      title = "on each of {labels.platforms(jobs, inner.cards()[0]).join(", ")}"
+      if inner is :series(stages) { return branch(jobs, "{title}, in order", stages) }
+      branch(jobs, title, [inner])
+    }
+  }
+}
+
+fn branch(jobs: [Job], title: Str, parts: [Block]) -> List<Text> {
+  var lines: List<Text> = [title]
+  for at, part in parts {
+    (first, rest) = if at == parts.size - 1 { ("└─ ", "   ") } else { ("├─ ", "│  ") }
+    for index, line in block_lines(jobs, part) {
+      lines.push("{if index == 0 { first } else { rest }}{line}")
+    }
+  }
+
+  lines
+}
+
+fn card_line(jobs: [Job], card: Card) -> Text {
+  label = labels.of(jobs, card)
+  line = "{label.dots.map(status => status.symbol).join("")} {label.title}"
+  if label.failures.is_empty() { line } else { "{line}  FAILED: {label.failures.join(", ")}" }
+}
+
+fn arrow_line(jobs: [Job], arrow: Arrow) -> Text {
+  note = if arrow.pairing == :per_platform { " (each on its own platform)" } else { "" }
+  "  {names(jobs, arrow.from)} → {names(jobs, arrow.to)}{note}"
+}
+
+fn names(jobs: [Job], ids: [JobId]) -> Text { ids.map(id => jobs[id].name).join(", ") }

@@ -1,0 +1,35 @@
+// What a card says, in the picture and in the outline alike.
+import ./blocks { Card }
+import ./pipeline { Job, Status }
+
+// `failures` names the failed jobs that the title doesn't.
+pub data Label { title: Text, dots: List<Status>, failures: List<Text> }
+
+pub fn of(jobs: [Job], card: Card) -> Label {
+  require card.all(id => id < jobs.size)
+
+  // Each job has one dot, which shows its own status.
+  claim result.dots.size == card.size
+  claim every at, id in card { result.dots[at] == jobs[id].status }
+
+  // A failed job is named in full, and no other is said to have failed.
+  claim every id in card {
+    if jobs[id].status == :failed {
+      result.title == jobs[id].name or result.failures.has(jobs[id].name)
+    }
+  }
+
+  claim every name in result.failures {
+    any id in card { jobs[id].name == name and jobs[id].status == :failed }
+  }
+
+  dots = card.map(id => jobs[id].status)
+  if card is [only] { return Label { title: jobs[only].name, dots, failures: [] } }
+  failures = card.filter(id => jobs[id].status == :failed).map(id => jobs[id].name)
+  Label { title: jobs[card[0]].step, dots, failures }
+}
+
+// Returns the platform of each dot on a folded card.
+pub fn platforms(jobs: [Job], card: Card) -> List<Text> {
+  card.map(id => jobs[id].platform else panic("only jobs with a platform are folded"))
+}

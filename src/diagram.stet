@@ -17,7 +17,7 @@ pub fn Diagram.new(pipeline: Pipeline) -> Diagram {
   claim is_each_job_once(result.root.jobs(), pipeline.jobs.size)
 
   order = Ordering(pipeline)
-  root = folding.fold(pipeline.jobs, order, nesting.nest(order))
+  root = folding.fold(pipeline.jobs, order, nesting.nest(pipeline.jobs, order))
   diagram = Diagram { root, arrows: arrows.needed(pipeline.jobs, order, root) }
   if not diagram.is_true_to(pipeline) { panic("the diagram doesn't match its pipeline") }
   diagram

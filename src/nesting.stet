@@ -1,22 +1,77 @@
 // Nests a pipeline's jobs into blocks, from the outside in.
 import bitset { BitSet }
+import ./arrows
 import ./blocks { Block }
+import ./folding
 import ./ordering { Ordering }
+import ./pipeline { Job }
 import ./splits
-import ./tangles
+import ./tangles { Strategy }
 
-pub fn nest(order: Ordering) -> Block {
-  nest_jobs(order, BitSet.new().complement(order.earlier.size))
+// How to cut the next tangle: search for its best strategy, and do so for this many levels of
+// tangles within tangles, or follow the strategy that was found for one around it.
+type Plan = search(levels: Int) | follow(Strategy)
+
+// A search nests its tangle once for each strategy, and tangles can be hundreds deep, so searching
+// at every level can take minutes.
+const search_levels = 3
+
+pub fn nest(jobs: [Job], order: Ordering) -> Block {
+  nest_part(jobs, order, BitSet.new().complement(jobs.size), :search(search_levels))
 }
 
-fn nest_jobs(order: Ordering, jobs: BitSet) -> Block {
-  if jobs.count() == 1 { return :card(jobs.list()) }
-  stages = splits.stages(order, jobs)
+fn nest_part(jobs: [Job], order: Ordering, part: BitSet, plan: Plan) -> Block {
+  if part.count() == 1 { return :card(part.list()) }
+  stages = splits.stages(order, part)
   if stages.size > 1 {
-    return blocks.in_series(stages.map(stage => nest_jobs(order, stage)))
+    return blocks.in_series(stages.map(stage => nest_part(jobs, order, stage, plan)))
   }
 
-  var lanes = splits.lanes(order, jobs)
-  if lanes.size == 1 { lanes = tangles.cut(order, jobs) }
-  blocks.in_parallel(lanes.map(lane => nest_jobs(order, lane)))
+  lanes = splits.lanes(order, part)
+  if lanes.size == 1 { return nest_tangle(jobs, order, part, plan) }
+  blocks.in_parallel(lanes.map(lane => nest_part(jobs, order, lane, plan)))
+}
+
+fn nest_tangle(jobs: [Job], order: Ordering, tangle: BitSet, plan: Plan) -> Block {
+  strategy = if plan is :follow(found) { found } else { best_strategy(jobs, order, tangle) }
+  inner: Plan = if plan is :search(levels) and levels > 1 {
+    :search(levels - 1)
+  } else {
+    :follow(strategy)
+  }
+
+  lanes = tangles.cut(jobs, order, tangle, strategy)
+  blocks.in_parallel(lanes.map(lane => nest_part(jobs, order, lane, inner)))
+}
+
+// Tries each strategy on the whole tangle, and picks the one that leaves the fewest cards and
+// arrows. In a tie, it picks the one whose blocks show the most of the order.
+fn best_strategy(jobs: [Job], order: Ordering, tangle: BitSet) -> Strategy {
+  trials = tangles.strategies().map(strategy => {
+    block = folding.fold(jobs, order, nest_tangle(jobs, order, tangle, :follow(strategy)))
+    clutter = block.cards().size + arrows.needed(jobs, order, block).size
+    ((clutter, -ordered_pairs(block)), strategy)
+  })
+
+  (_, best) = trials.min_by(((cost, _)) => cost) else panic("there are strategies")
+  best
+}
+
+// Counts the pairs of cards that the block puts one after the other.
+fn ordered_pairs(block: Block) -> Int {
+  match block {
+    :card(_) => 0
+    :fold(inner) => ordered_pairs(inner)
+    :parallel(lanes) => lanes.sum(lane => ordered_pairs(lane))
+    :series(stages) => {
+      var pairs = 0, cards_before = 0
+      for stage in stages {
+        cards = stage.cards().size
+        pairs += ordered_pairs(stage) + cards_before * cards
+        cards_before += cards
+      }
+
+      pairs
+    }
+  }
 }

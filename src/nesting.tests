@@ -2,7 +2,7 @@ import ./samples { formula, sketch }
 
 fn nested(text: Str) -> Text {
   release = sketch(text)
-  formula(release, nest(Ordering(release)))
+  formula(release, nest(release.jobs, Ordering(release)))
 }
 
 test "forks and joins nest" {

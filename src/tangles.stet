@@ -2,7 +2,7 @@
 // would invent waits, so it's cut into lanes, and the waits between those are left over.
 import bitset { BitSet }
 import ./ordering { Ordering, Wait }
-import ./pipeline { JobId }
+import ./pipeline { Job, JobId }
 import ./splits
 
 // Jobs in groups that can be merged. Each group is named by one of its jobs.
@@ -30,22 +30,71 @@ fn Groups.merge(edit self, a: JobId, b: JobId) {
   @members[kept] = moved
 }
 
+// Which jobs start out in the same lane. Keeping a step's platforms together, or a platform's chain
+// of jobs, may leave more waits over, but lets the chains fold.
+table Start   | keeps_steps: Bool | keeps_chains: Bool {
+  matrices    | true              | true
+  steps       | true              | false
+  chains      | false             | true
+  single_jobs | false             | false
+}
+
+// Which waits get the first chance to stay inside a lane.
+type Priority = main_line | most_alike
+
+pub type Strategy { start: Start, priority: Priority }
+
+pub fn strategies() -> List<Strategy> {
+  Start.all.flat_map(start => Priority.all.map(priority => Strategy { start, priority }))
+}
+
 // Cuts a tangle into two or more lanes. Lanes grow along the waits, the most important first, for
 // as long as they don't become tangles themselves.
-pub fn cut(order: Ordering, tangle: BitSet) -> List<BitSet> {
-  waits = waits_within(order, tangle).sorted_by(wait => -pairs_ordered(order, tangle, wait))
-  var groups = Groups(tangle.list())
+pub fn cut(jobs: [Job], order: Ordering, tangle: BitSet, strategy: Strategy) -> List<BitSet> {
+  ranked =
+    waits_within(order, tangle).map(wait => (strategy.priority.rank(order, tangle, wait), wait))
+  waits = ranked.sorted_by(((rank, _)) => rank).map(((_, wait)) => wait)
+  var groups = strategy.start.groups(jobs, tangle.list(), waits)
   loop {
     count_before = groups.members.size
     for wait in waits {
       if groups.name(wait.from) == groups.name(wait.to) { continue }
       var lane = copy groups.of(wait.from)
       lane.add_all(groups.of(wait.to))
-      if splits.stages(order, lane).size > 1 { groups.merge(wait.from, wait.to) }
+      if has_stages(order, lane) or (is_in_chain(jobs, wait) and splits_cleanly(order, lane)) {
+        groups.merge(wait.from, wait.to)
+      }
     }
 
     if groups.members.size == count_before { return groups.members.values() }
   }
+}
+
+fn has_stages(order: Ordering, jobs: BitSet) -> Bool { splits.stages(order, jobs).size > 1 }
+
+// Whether the jobs fall into lanes that aren't tangles, as a few steps on several platforms do.
+fn splits_cleanly(order: Ordering, jobs: BitSet) -> Bool {
+  splits.lanes(order, jobs).all(lane => lane.count() == 1 or has_stages(order, lane))
+}
+
+fn is_in_chain(jobs: [Job], wait: Wait) -> Bool {
+  jobs[wait.from].platform is not none and jobs[wait.from].platform == jobs[wait.to].platform
+}
+
+fn Start.groups(self, jobs: [Job], tangle: [JobId], waits: [Wait]) -> Groups {
+  var groups = Groups(tangle)
+  if @keeps_steps {
+    for _, variants in tangle.group_by(id => jobs[id].step) {
+      for id in variants { groups.merge(variants[0], id) }
+    }
+  }
+
+  for wait in waits {
+    if @keeps_chains and is_in_chain(jobs, wait) { groups.merge(wait.from, wait.to) }
+  }
+
+  // One group would be the same tangle again.
+  if groups.members.size > 1 { groups } else { Groups(tangle) }
 }
 
 // Returns the essential waits that have both ends among the jobs.
@@ -55,7 +104,20 @@ pub fn waits_within(order: Ordering, jobs: BitSet) -> List<Wait> {
   })
 }
 
-// Counts the pairs of jobs that a wait puts in order, which is highest on the main line.
-fn pairs_ordered(order: Ordering, jobs: BitSet, wait: Wait) -> Int {
-  (order.earlier[wait.from].count_shared(jobs) + 1) * (order.later[wait.to].count_shared(jobs) + 1)
+// Lower ranks go first.
+fn Priority.rank(self, order: Ordering, tangle: BitSet, wait: Wait) -> Int {
+  match self {
+    // The more pairs of jobs a wait puts in order, the nearer it is to the main line.
+    :main_line => {
+      upstream = order.earlier[wait.from].count_shared(tangle) + 1
+      downstream = order.later[wait.to].count_shared(tangle) + 1
+      -upstream * downstream
+    }
+    // Jobs in one block are related to the same jobs outside it.
+    :most_alike => {
+      var differences = splits.related(order, wait.from, tangle)
+      differences.toggle_all(splits.related(order, wait.to, tangle))
+      differences.count()
+    }
+  }
 }

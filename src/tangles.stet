@@ -55,6 +55,15 @@ pub fn cut(jobs: [Job], order: Ordering, tangle: BitSet, strategy: Strategy) -> 
     waits_within(order, tangle).map(wait => (strategy.priority.rank(order, tangle, wait), wait))
   waits = ranked.sorted_by(((rank, _)) => rank).map(((_, wait)) => wait)
   var groups = strategy.start.groups(jobs, tangle.list(), waits)
+
+  // A tangle that's one whole matrix is cut into its chains. Growing them could spoil the fold.
+  if groups.members.size == 1 and strategy.start == :matrices {
+    chains = Start.chains.groups(jobs, tangle.list(), waits)
+    if chains.members.size > 1 { return chains.members.values() }
+  }
+
+  // One group would be the same tangle again.
+  if groups.members.size == 1 { groups = Groups(tangle.list()) }
   loop {
     count_before = groups.members.size
     for wait in waits {
@@ -93,8 +102,7 @@ fn Start.groups(self, jobs: [Job], tangle: [JobId], waits: [Wait]) -> Groups {
     if @keeps_chains and is_in_chain(jobs, wait) { groups.merge(wait.from, wait.to) }
   }
 
-  // One group would be the same tangle again.
-  if groups.members.size > 1 { groups } else { Groups(tangle) }
+  groups
 }
 
 // Returns the essential waits that have both ends among the jobs.

@@ -29,3 +29,8 @@ test "chains with the same tangle inside them fold" {
   expect untangled("{chain} {chain.replace("x", "y")}")
     == ("[(a.x+a.y (c.x+c.y | d.x+d.y) | b.x+b.y) e.x+e.y]", 1)
 }
+
+test "tangled chains fold even if one could nest inside another" {
+  expect untangled("a.x b.x<a.x c.x<b.x a.y<b.x b.y<a.y c.y<b.y a.z b.z<a.z c.z<b.z,b.y")
+    == ("[a.x+a.y+a.z b.x+b.y+b.z c.x+c.y+c.z]", 2)
+}

@@ -42,6 +42,14 @@ pub fn Block.cards(self) -> List<Card> {
 
 pub fn Block.jobs(self) -> List<JobId> { @cards().flat_map(card => card) }
 
+pub fn Block.folds(self) -> List<Block> {
+  match self {
+    :card(_) => []
+    :fold(_) => [self]
+    :series(parts) | :parallel(parts) => parts.flat_map(part => part.folds())
+  }
+}
+
 type Side = start | finish
 
 // Returns the cards that the block starts with, or finishes with.

@@ -27,19 +27,11 @@ test "chains that differ in anything else don't fold" {
   expect not folded(text).contains("[")
 }
 
-fn folds_in(block: Block) -> List<Block> {
-  match block {
-    :card(_) => []
-    :fold(_) => [block]
-    :series(parts) | :parallel(parts) => parts.flat_map(part => folds_in(part))
-  }
-}
-
 test "in any fold, each platform has the same steps in the same order" (seed: u32) {
   release = random_release(seed)
   jobs = release.jobs
   before = all_orderings(release.needs())
-  for row in folds_in(Diagram(release).root) {
+  for row in Diagram(release).root.folds() {
     cards = row.cards()
     platforms = cards[0].filter_map(id => jobs[id].platform)
     expect Set.of(platforms).size == cards[0].size and platforms.size > 1

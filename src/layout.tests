@@ -1,0 +1,33 @@
+import ./samples { random_release, sketch }
+
+fn overlap(a: Rect, b: Rect) -> Bool {
+  a.across.start < b.across.end
+    and b.across.start < a.across.end
+    and a.down.start < b.down.end
+    and b.down.start < a.down.end
+}
+
+test "cards and frames keep apart, and a frame holds just its own fold" (seed: u32) {
+  release = random_release(seed)
+  drawn = Diagram(release)
+  layout = Layout(release.jobs, drawn)
+  for each in layout.tiles {
+    expect layout.tiles.count(other => overlap(each.rect, other.rect)) == 1
+    expect each.dots.all(
+      dot => each.rect.across.start + dot_radius < dot.x < each.rect.across.end - dot_radius
+    )
+  }
+
+  for at, fold in drawn.root.folds() {
+    rect = layout.frames[at].rect
+    expect layout.frames.count(other => overlap(rect, other.rect)) == 1
+    expect layout.tiles.filter(each => overlap(rect, each.rect)).map(each => each.card)
+      == fold.cards()
+    expect rect.down.start > 0 and rect.down.end < layout.size.y and rect.across.end < layout.size.x
+  }
+}
+
+test "a caption wraps to its frame" {
+  release = sketch("a.x.x.x a.y.y.y a.z.z.z")
+  expect Layout(release.jobs, Diagram(release)).frames[0].caption == ["1:x-x-x 2:y-y-y", "3:z-z-z"]
+}

@@ -50,10 +50,10 @@ pub fn Block.folds(self) -> List<Block> {
   }
 }
 
-type Side = start | finish
+pub type Side = start | finish
 
 // Returns the cards that the block starts with, or finishes with.
-fn Block.cards_at(self, side: Side) -> List<Card> {
+pub fn Block.cards_at(self, side: Side) -> List<Card> {
   match self {
     :card(jobs) => [jobs]
     :series(stages) => stages[if side == :start { 0 } else { stages.size - 1 }].cards_at(side)

@@ -1,6 +1,7 @@
-// What a card says, in the picture and in the outline alike.
+// What a card or an arrow says, in the picture and in the outline alike.
+import ./arrows { Arrow }
 import ./blocks { Card }
-import ./pipeline { Job, Status }
+import ./pipeline { Job, JobId, Status }
 
 // `failures` names the failed jobs that the title doesn't.
 pub data Label { title: Text, dots: List<Status>, failures: List<Text> }
@@ -33,3 +34,10 @@ pub fn of(jobs: [Job], card: Card) -> Label {
 pub fn platforms(jobs: [Job], card: Card) -> List<Text> {
   card.map(id => jobs[id].platform else panic("only jobs with a platform are folded"))
 }
+
+pub fn describe(jobs: [Job], arrow: Arrow) -> Text {
+  note = if arrow.pairing == :per_platform { " (each on its own platform)" } else { "" }
+  "{names(jobs, arrow.from)} → {names(jobs, arrow.to)}{note}"
+}
+
+fn names(jobs: [Job], ids: [JobId]) -> Text { ids.map(id => jobs[id].name).join(", ") }

@@ -5,11 +5,13 @@ import system
 import ./diagram { Diagram }
 import ./outline
 import ./pipeline
+import ./svg
 
 // Draws a release pipeline as nested sequential and parallel blocks.
 data Options {
   file: cli.FileOrDash?,  // the pipeline, as JSON (default: standard input)
   out: cli.File?,         // save to this file (default: standard output)
+  text: Bool,             // write a text outline in place of the SVG
 }
 
 Options is cli.Cli { file as "FILE", out as "-o --out" }
@@ -39,7 +41,8 @@ fn main() -> u8 {
   }
 
   release = pipeline.parse(input) catch problem { return report(1, problem.message()) }
-  output = outline.render(release, Diagram(release))
+  drawn = Diagram(release)
+  output = if options.text { outline.render(release, drawn) } else { svg.render(release, drawn) }
   io.save_or_print(options.out?.path(), add => add(output)) catch e {
     return report(3, "can't write the diagram: {e}")
   }

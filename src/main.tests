@@ -15,6 +15,8 @@ test "it reads a file or standard input, and prints or saves" with scenarios {
   with_tool(() => {
     printed = run_command("in")
     expect printed.exit_code == 0 and printed.stdout.contains("1 failed")
+    expect printed.stdout.starts_with("<svg")
+    expect run_command("in --text").stdout.ends_with("in order\n├─ ✗ a\n└─ ○ b\n")
     expect run_command("", input: two_jobs) == printed
     expect run_command("-", input: two_jobs) == printed
     expect run_command("in -o out") == CommandResult {}

@@ -1,15 +1,14 @@
 // Writes a diagram as text, for a terminal or a log.
-import ./arrows { Arrow }
 import ./blocks { Block, Card }
 import ./diagram { Diagram }
 import ./labels
-import ./pipeline { Job, JobId, Pipeline, Status }
+import ./pipeline { Job, Pipeline, Status }
 
 pub fn render(pipeline: Pipeline, diagram: Diagram) -> Text {
   var lines: List<Text> = [heading(pipeline)]
   if not pipeline.jobs.is_empty() { lines.append(block_lines(pipeline.jobs, diagram.root)) }
   if not diagram.arrows.is_empty() { lines.push("extra waits") }
-  for arrow in diagram.arrows { lines.push(arrow_line(pipeline.jobs, arrow)) }
+  for arrow in diagram.arrows { lines.push("  {labels.describe(pipeline.jobs, arrow)}") }
   lines.join("\n") + "\n"
 }
 
@@ -53,10 +52,3 @@ fn card_line(jobs: [Job], card: Card) -> Text {
   line = "{label.dots.map(status => status.symbol).join("")} {label.title}"
   if label.failures.is_empty() { line } else { "{line}  FAILED: {label.failures.join(", ")}" }
 }
-
-fn arrow_line(jobs: [Job], arrow: Arrow) -> Text {
-  note = if arrow.pairing == :per_platform { " (each on its own platform)" } else { "" }
-  "  {names(jobs, arrow.from)} → {names(jobs, arrow.to)}{note}"
-}
-
-fn names(jobs: [Job], ids: [JobId]) -> Text { ids.map(id => jobs[id].name).join(", ") }

@@ -1,0 +1,186 @@
+// Draws a diagram as SVG.
+import markup
+import ./blocks { Pairing }
+import ./diagram { Diagram }
+import ./labels
+import ./layout { Frame, Layout, Point, Rect, Tile, line_height, text_width, title_font }
+import ./lines { Line }
+import ./pipeline { Job, Pipeline, Status }
+
+const style: Html = embed "style.html"
+const margin = 22
+const heading_font = 20
+const corner_radius = 6
+
+// A path from a dot's center, so that statuses can be told apart without their colors.
+table mark(status: Status) -> Str {
+  :passed   => "m-3 0l2 2.5 4-5"
+  :failed   => "m-2.5-2.5l5 5m0-5l-5 5"
+  :running  => "m-1.5-2.5l4 2.5-4 2.5z"
+  :pending  => "m0-3.5v3.5h3"
+  :skipped  => "m-3 0h6"
+  :canceled => "m-2.5 2.5l5-5"
+}
+
+const frame_meaning = "each platform runs this part on its own"
+
+table meaning(pairing: Pairing) -> Str {
+  :all_to_all   => "extra wait, on the dot or whole card it touches"
+  :per_platform => "extra wait, within each platform"
+}
+
+pub fn render(pipeline: Pipeline, diagram: Diagram) -> Text {
+  page = Layout(pipeline.jobs, diagram)
+  (head, head_size) = header(pipeline, diagram)
+  width = max(page.size.x, head_size.x)
+  height = head_size.y + page.size.y + margin
+  document: Html = """
+    <svg xmlns="http://www.w3.org/2000/svg" width="{width}" height="{height}" viewBox="0 0 {width} {height}">
+    <title>{pipeline.title}</title>
+    {style}<rect width="100%" height="100%" fill="#fbfcfe"/>
+    <g id="header">
+    {head}</g>
+    <g id="diagram" transform="translate(0 {head_size.y})">
+    {body(pipeline.jobs, diagram, page)}</g>
+    </svg>
+
+    """
+  document.xml()
+}
+
+// Returns the title and the key, and the room that they take.
+fn header(pipeline: Pipeline, diagram: Diagram) -> (List<Html>, Point) {
+  var parts: List<Html> = [text("heading", margin, 38, pipeline.title)]
+  total = pipeline.jobs.size.with_noun("job", "jobs")
+  var x = margin + text_width(total, title_font), y = 62
+  parts.push(text("key", margin, y, total))
+  for status in Status.all.filter(each => pipeline.count(each) > 0) {
+    // The swatches are square, so that every dot in the picture is a job.
+    parts.push(
+      "<rect class='{status.name}' x='{x + 18}' y='{y - 11}' width='14' height='14' rx='3'/>"
+    )
+    parts.push("<path class='mark' d='M{x + 25} {y - 4}{mark(status)}'/>")
+    words = "{pipeline.count(status)} {status.name}"
+    parts.push(text("key", x + 38, y, words))
+    x += 38 + text_width(words, title_font)
+  }
+
+  var right = max(x, margin + text_width(pipeline.title, heading_font))
+  if not diagram.root.folds().is_empty() {
+    y += 20
+    parts.push("<rect class='frame' x='{margin}' y='{y - 11}' width='30' height='14' rx='4'/>")
+    parts.push(text("key", margin + 38, y, frame_meaning))
+    right = max(right, margin + 38 + text_width(frame_meaning, title_font))
+  }
+
+  for pairing in Pairing.all.filter(each => diagram.arrows.any(arrow => arrow.pairing == each)) {
+    y += 20
+    parts.push("<path class='arrow {pairing.name}' d='M{margin} {y - 4}h24'/>")
+    parts.push("<path class='arrowhead' d='M{margin + 30} {y - 4}l-7-3.5v7z'/>")
+    parts.push(text("key", margin + 38, y, meaning(pairing)))
+    right = max(right, margin + 38 + text_width(meaning(pairing), title_font))
+  }
+
+  (parts, Point { x: right + margin, y: y + 10 })
+}
+
+fn body(jobs: [Job], diagram: Diagram, page: Layout) -> List<Html> {
+  var parts = page.frames.map(frame => box("frame", frame.rect, 10))
+  for rail in lines.rails(page, diagram.root) {
+    parts.push("<path class='rail' d='{rounded(rail)}'/>\n")
+  }
+
+  for end in lines.terminals(page, diagram.root) {
+    parts.push(
+      "<rect class='terminal' x='{end.x - 2}' y='{end.y - 9}' width='4' height='18' rx='2'/>\n"
+    )
+  }
+
+  for tile in page.tiles { parts.push(card(jobs, tile)) }
+  for at, arrow in diagram.arrows {
+    line = lines.arrow(page, page.routes.list[at])
+    tip = line[line.size - 1]
+    parts.push("""
+      <g><title>{labels.describe(jobs, arrow)}</title>
+      <path class='arrow {arrow.pairing.name}' d='{rounded(line)}'/>
+      <path class='arrowhead' d='M{tip.x} {tip.y - 1}l-4 8h8z'/></g>
+
+      """)
+  }
+
+  parts + page.frames.flat_map(frame => caption(frame))
+}
+
+fn caption(frame: Frame) -> List<Html> {
+  x = frame.rect.across.start + layout.frame_padding
+  List.filled_by(frame.caption.size, at => {
+    text("caption", x, frame.rect.down.start + (at + 1) * line_height, frame.caption[at])
+  })
+}
+
+fn card(jobs: [Job], tile: Tile) -> Html {
+  label = tile.label
+  is_folded = tile.card.size > 1
+  (middle, baseline) = (tile.rect.across.middle(), tile.rect.down.start + 19)
+  var parts: List<Html> = [
+    box(if label.dots.has(:failed) { "card alarm" } else { "card" }, tile.rect, 6),
+  ]
+  if is_folded {
+    parts.push(text("name centered", middle, baseline, label.title))
+  } else {
+    parts.push(text("name", tile.dots[0].x + 13, baseline, label.title))
+  }
+
+  for at, name in label.failures {
+    parts.push(text("failure", middle, baseline + (at + 1) * line_height, name))
+  }
+
+  for at, center in tile.dots {
+    if is_folded {
+      parts.push(text("number", center.x, center.y - 10, "{at + 1}"))
+    }
+
+    parts.push(dot(center, jobs[tile.card[at]].name, label.dots[at]))
+  }
+
+  "<g>{parts}</g>\n"
+}
+
+fn dot(center: Point, name: Str, status: Status) -> Html {
+  """
+    <g><title>{name}: {status.name}</title>
+    <circle class='{status.name}' cx='{center.x}' cy='{center.y}' r='{layout.dot_radius}'/>
+    <path class='mark' d='M{center.x} {center.y}{mark(status)}'/></g>
+
+    """
+}
+
+fn text(class: Str, x: Int, y: Int, words: Str) -> Html {
+  "<text class='{class}' x='{x}' y='{y}'>{words}</text>\n"
+}
+
+fn box(class: Str, rect: Rect, radius: Int) -> Html {
+  (x, y, width, height) = (rect.across.start, rect.down.start, rect.across.size(), rect.down.size())
+  "<rect class='{class}' x='{x}' y='{y}' width='{width}' height='{height}' rx='{radius}'/>\n"
+}
+
+// Returns a line's path. Its corners are round, so that a turn doesn't look like a crossing.
+fn rounded(line: Line) -> Text {
+  var path = "M{line[0].x} {line[0].y}"
+  for at in 1..line.size - 1 {
+    corner = line[at]
+    (from, to) = (toward(corner, line[at - 1]), toward(corner, line[at + 1]))
+    path += "L{from.x} {from.y}Q{corner.x} {corner.y} {to.x} {to.y}"
+  }
+
+  end = line[line.size - 1]
+  path + "L{end.x} {end.y}"
+}
+
+// Returns where a corner's curve ends, which is at most halfway to the next corner.
+fn toward(corner: Point, next: Point) -> Point {
+  Point {
+    x: corner.x + ((next.x - corner.x) / 2).clamp(-corner_radius, corner_radius),
+    y: corner.y + ((next.y - corner.y) / 2).clamp(-corner_radius, corner_radius),
+  }
+}

@@ -1,0 +1,18 @@
+import ./samples { random_release }
+
+test "each job has one dot, and each failure is named in visible text" (seed: u32) {
+  release = random_release(seed)
+  picture = render(release, Diagram(release))
+  expect picture.count("<circle") == release.jobs.size
+  for job in release.jobs {
+    status = job.status.name
+    expect picture.count("<title>{job.name}: {status}</title>\n<circle class='{status}'") == 1
+    if job.status == :failed { expect picture.contains(">{job.name}</text>") }
+  }
+}
+
+test "names can't add markup" {
+  release = pipeline.parse(`{"title": "<script>", "jobs": [{"name": "<script>&"}]}`)
+  picture = render(release, Diagram(release))
+  expect not picture.contains("<script") and picture.contains("&lt;script&gt;&amp;</text>")
+}

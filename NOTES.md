@@ -12,3 +12,19 @@
 4. Every job has exactly one status dot, which shows that job's status.
 5. A failed job is always named in full, even inside a folded row.
 6. No extra arrow repeats what the diagram already says, and a pipeline that nests has none.
+
+## Other rules
+- A cycle, a repeated name, a wait on a missing job, and an unknown field or status are refused. So
+  is a name, title or platform that's blank or has a control character.
+- Failed jobs don't change the exit code, and statuses don't change the nesting or the folding.
+- The order of the jobs in the file doesn't change the output.
+- A wait that other waits imply gets no arrow.
+- Where jobs nest exactly, they're drawn that way, even if an arrow would let more of them fold.
+  Where they don't, the cut with the fewest cards plus arrows wins, of those that are tried.
+- A chain folds whole or not at all, and has to be on one platform. So folds don't nest, and a
+  platform with an extra step gets its own row.
+- Platforms match whole words, ignoring ASCII case. Several in one name make one, as in linux-x64.
+  A folded job whose name is just a platform has the step `*`.
+- The largest lane is on top, and a fold's dots are in alphabetical order of platform.
+- An arrow points back to the left only where folding has made a loop of cards.
+- `--out` replaces its file whole or not at all, and can't be the file named as the input.

@@ -1,3 +1,68 @@
 # Release Pipeline Blocks
 
-Draws a release pipeline as nested sequential and parallel blocks. SPEC.md describes it.
+Draws a release pipeline as nested forks and joins. Chains that differ only by platform fold into
+one row of status dots, and waits that won't fit the nesting become extra arrows.
+
+    stet build
+    tmp/main examples/release.json -o tmp/release.svg    # 139 jobs, as 43 cards and 6 arrows
+    tmp/main examples/small.json --text
+
+The last command prints an outline in place of the SVG:
+
+    Version 1.0: 12 jobs, 8 passed, 1 failed, 1 running, 2 skipped
+    in order
+    ├─ ✓ checkout
+    └─ side by side
+       ├─ in order
+       │  ├─ on each of linux, macos, windows, in order
+       │  │  ├─ ✓✓✓ build
+       │  │  ├─ ✓✓✗ test  FAILED: test-windows
+       │  │  └─ ✓▶– package
+       │  └─ – publish
+       └─ ✓ docs
+    extra waits
+      build-linux → docs
+
+With no file it reads standard input, and with no `-o` it prints. It exits with 1 for a mistake in
+the pipeline, 2 for a wrong option or unreadable input, and 3 if it can't write. A thousand jobs
+usually take under a second, though the most tangled thousand that we could devise take 23.
+
+## The input
+
+```json
+{
+  "title": "Version 1.0",
+  "platforms": ["linux", "ps5"],
+  "jobs": [
+    {"name": "build-linux", "status": "passed"},
+    {"name": "build-ps5", "status": "failed"},
+    {"name": "publish", "needs": ["build-linux", "build-ps5"]}
+  ]
+}
+```
+
+Only `jobs` and each `name` are required. A status is `passed`, `failed`, `running`, `pending` (the
+default), `skipped` or `canceled`. A job's platform is whichever `platforms` are words of its name,
+as in `build-linux-arm64` or `test (windows, x64)`. Without that list, the usual systems and
+processors at the top of src/platforms.stet are used.
+
+## Reading the picture
+
+- Gray lines run from left to right. A card waits for all the cards whose lines lead to it.
+- A blue frame is a fold. Its caption numbers the platforms, and each platform follows the lines
+  inside it on its own. A failed job is named in red, and hovering over any dot names its job.
+- A solid purple arrow is an extra wait, for the one dot or the whole card that it touches.
+- A dashed one is an extra wait within each platform that its two cards share.
+
+## What's proved, checked and tested
+
+- **Checked on every run,** before anything is written: the blocks and arrows imply exactly the
+  pipeline's ordering, and hold each job once. The comparison of two orderings is proved right.
+  Listing the waits that a block or an arrow stands for is only tested.
+- **Proved:** a card's label has one dot for each of its jobs, with that job's status, and names
+  each failed one in full. Writing the label as SVG or text is only tested.
+- **Proved:** chains share a row only if their platforms differ and their structures are equal.
+  Working out a chain's platform and structure, and merging the row's cards, is only tested.
+- **Tested:** a pipeline that nests gets no arrows, no arrow is redundant, and no line crosses
+  another card. test/read_back.py recovers the ordering from the finished SVG's lines, and compares
+  it with the input. The way that a tangle is cut is a heuristic, so fewer arrows may be possible.

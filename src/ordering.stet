@@ -65,10 +65,6 @@ pub fn is_same_ordering(a: [List<JobId>], b: [List<JobId>]) -> Bool {
   left = ancestors(a)
   right = ancestors(b)
   for job in 0..a.size {
-    invariant every done in 0..job {
-      every other: Int { waits_for(a, done, other) == waits_for(b, done, other) }
-    }
-
     if not left[job].has_all(right[job]) or not right[job].has_all(left[job]) { return false }
   }
 

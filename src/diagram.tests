@@ -1,6 +1,6 @@
 import random
-import ./pipeline { Entry, Source }
-import ./samples { all_orderings, random_release, sketch }
+import ./pipeline { Entry, Source, Status }
+import ./samples { all_orderings, random_release, random_source, sketch }
 
 // Makes a pipeline in which each job waits for the earlier ones that `has_wait` picks.
 fn numbered_jobs(count: Size, has_wait: fn() -> Bool) -> Pipeline {
@@ -58,6 +58,38 @@ test "larger pipelines are drawn exactly, with no needless arrow" (seed: u32) {
 test "folded pipelines are drawn exactly, with no needless arrow" (seed: u32) {
   release = random_release(seed)
   expect_exact(release, Diagram(release))
+}
+
+// Returns the diagram, and the name that each of its job numbers stands for.
+fn shape(source: Source) -> (Diagram, List<Text>) {
+  release = Pipeline(source)
+  (Diagram(release), release.jobs.map(job => job.name))
+}
+
+test "statuses don't change the nesting, the folding or the arrows" (seed: u32, status: Status) {
+  var source = random_source(seed)
+  mixed = shape(source)
+  for edit job in source.jobs { job.status = status }
+  expect shape(source) == mixed
+}
+
+test "nor do the file's order, repeated waits or implied ones" (seed: u32) {
+  var source = random_source(seed), rng = random.stream(seed, 1)
+  original = shape(source)
+  needs_of = Map.of(source.jobs, job => (job.name, job.needs))
+  for edit job in source.jobs {
+    for need in copy job.needs {
+      if rng.chance(0.2) { job.needs.push(need) }
+      if rng.chance(0.5) {
+        job.needs.extend(needs_of.get(need) else panic("each need is a job"))
+      }
+    }
+
+    rng.shuffle(edit job.needs)
+  }
+
+  rng.shuffle(edit source.jobs)
+  expect shape(source) == original
 }
 
 test "the check refuses a lost or invented wait, and a lost or repeated job" {

@@ -1,10 +1,24 @@
-import ./samples { sketch }
+import random
+import ./samples { random_source, sketch }
 
 test "jobs are numbered after what they need, whatever the file's order" {
   jobs = sketch("a<z,m,z m<z z").jobs
   expect jobs.map(job => job.name) == ["z", "m", "a"]
   expect jobs[2].needs == [0, 1]
   expect jobs == sketch("z m<z a<m,z").jobs
+}
+
+// The check on every run compares a diagram with the Pipeline, so it can't see a slip in reading.
+test "each job keeps the name, status and waits that the file gives it" (seed: u32) {
+  var source = random_source(seed), rng = random.stream(seed, 1)
+  rng.shuffle(edit source.jobs)
+  jobs = parse(json.encode(source)).jobs
+  expect jobs.size == source.jobs.size
+  for entry in source.jobs {
+    job = jobs.first_where(job => job.name == entry.name) else panic("a job was lost")
+    expect job.status == entry.status
+    expect job.needs.map(id => jobs[id].name).sorted() == entry.needs.map(need => "{need}").sorted()
+  }
 }
 
 test "only a job's name is required" {

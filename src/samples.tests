@@ -43,14 +43,20 @@ pub fn formula(release: Pipeline, block: Block) -> Text {
   }
 }
 
+pub fn random_release(seed: u32) -> Pipeline { Pipeline(random_source(seed)) }
+
 // Makes a pipeline in which most steps run on most platforms, and a few waits break the pattern.
-pub fn random_release(seed: u32) -> Pipeline {
+pub fn random_source(seed: u32) -> Source {
   var rng = random.new(seed), jobs = List<Entry>(), made = List<(Int, Text)>()
   noise = F64(rng.below(3)) * 0.03
+
+  // With four platforms and many missing jobs, two folds can each have a platform of their own.
+  variants = [".x", ".y", ".z", ".w"].first_items(3 + rng.below(2)).map(suffix => "{suffix}")
+  missing = if rng.chance(0.3) { 0.25 } else { noise }
   for step in 0..rng.between(2, 9) {
     needs_step = List.filled_by(step, _ => rng.chance(0.4))
-    suffixes: List<Text> = if rng.chance(0.75) { [".x", ".y", ".z"] } else { [""] }
-    for suffix in suffixes.filter(_ => not rng.chance(noise)) {
+    suffixes: List<Text> = if rng.chance(0.75) { variants } else { [""] }
+    for suffix in suffixes.filter(_ => not rng.chance(missing)) {
       needs = made.filter(((earlier, other)) => {
         is_usual = earlier < step
           and needs_step[earlier]
@@ -68,5 +74,5 @@ pub fn random_release(seed: u32) -> Pipeline {
     }
   }
 
-  Pipeline(Source { platforms: ["x", "y", "z"], jobs })
+  Source { platforms: ["w", "x", "y", "z"], jobs }
 }

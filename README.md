@@ -54,6 +54,10 @@ processors at the top of src/platforms.stet are used.
 - A solid purple arrow is an extra wait, for the one dot or the whole card that it touches.
 - A dashed one is an extra wait within each platform that its two cards share.
 
+In the outline, the dots are ✓ passed, ✗ failed, ▶ running, ○ pending, – skipped and ⊘ canceled, and
+a fold's come in the order that it lists its platforms. In an extra wait, every job on the right
+waits for every job on the left, unless the line ends with "(each on its own platform)".
+
 ## What's proved, checked and tested
 
 - **Checked on every run,** before anything is written: the blocks and arrows imply exactly the

@@ -1,4 +1,4 @@
-import ./samples { random_release, sketch }
+import ./samples { all_orderings, random_release, sketch }
 
 fn outline_of(release: Pipeline) -> Text { render(release, Diagram(release)) }
 
@@ -20,6 +20,14 @@ test "an outline shows the nesting, a fold, its failure and an extra wait" {
     """
 }
 
+test "an extra wait between two folds says whether it's all to all or per platform" {
+  main_line = "a.x a.y b.x<a.x b.y<a.y gate<b.x,b.y ship<gate"
+  expect outline_of(sketch("{main_line} s.x<a.x s.y<a.y"))
+    .ends_with("extra waits\n  a.x, a.y → s.x, s.y (each on its own platform)\n")
+  expect outline_of(sketch("{main_line} s.x<a.x,a.y s.y<a.x,a.y"))
+    .ends_with("extra waits\n  a.x, a.y → s.x, s.y\n")
+}
+
 test "an empty pipeline has just its heading" {
   expect outline_of(sketch("")) == "Release pipeline: 0 jobs\n"
 }
@@ -30,4 +38,111 @@ test "an outline has a dot for each job, and names each failure" (seed: u32) {
   (tree, _) = text.cut_text("extra waits")
   for status in Status.all { expect tree.count(status.symbol) == release.count(status) }
   for job in release.jobs { expect job.status != :failed or tree.contains(job.name) }
+}
+
+// What a person learns from an outline's text alone. This shares no code with the program, and
+// takes a folded job's name to be its step, a dot and its platform, as the samples' names are.
+data Reading { dots: List<(Text, Text)> = [], waits: List<(Text, Text)> = [] }
+
+data TreeLine { depth: Int, words: Text }
+
+fn read_outline(text: Str) -> Reading {
+  (tree, extra) = text.cut_text("extra waits\n")
+  lines = tree.lines()[1..].map(line => {
+    (branches, rest) = line.cut_text("─ ")
+    words = rest else return TreeLine { depth: 0, words: line }
+    TreeLine { depth: branches.char_count().ceil_div(3), words }
+  })
+
+  var reading = Reading {}, at = 0
+  if not lines.is_empty() { _ = reading.add_block(lines, edit at, []) }
+  expect at == lines.size
+  for line in (extra else "").lines() { reading.add_extra_wait(line.trim()) }
+  reading
+}
+
+// Reads the block that starts at line `at`, and returns its jobs. `around` has the platforms of the
+// fold that it's in, if any.
+fn Reading.add_block(edit self, lines: [TreeLine], edit at: Int, around: [Str]) -> List<Text> {
+  line = lines[at]
+  at += 1
+  if at == lines.size or lines[at].depth <= line.depth { return @add_card(line.words, around) }
+
+  listed = line.words.trim_suffix(", in order").strip_prefix("on each of ")
+  expect listed is not none or line.words is "in order" | "side by side"
+  platforms: List<Str> = if listed is some(names) { names.split_text(", ") } else { copy around }
+  var jobs = List<Text>()
+  while at < lines.size and lines[at].depth == line.depth + 1 {
+    part = @add_block(lines, edit at, platforms)
+    if line.words.ends_with("in order") { @add_waits(jobs, part, not platforms.is_empty()) }
+    jobs.append(part)
+  }
+
+  jobs
+}
+
+fn Reading.add_card(edit self, words: Str, platforms: [Str]) -> List<Text> {
+  (symbols, some(rest)) = words.cut(' ') else panic("a card has dots and a title")
+  (title, named) = rest.cut_text("  FAILED: ")
+  jobs: List<Text> = if platforms.is_empty() {
+    [title]
+  } else {
+    platforms.map(on => "{title}.{on}")
+  }
+
+  expect symbols.char_count() == jobs.size
+  var failed = List<Text>()
+  for at, symbol in symbols.char_list() {
+    @dots.push((jobs[at], "{symbol}"))
+    if symbol == '✗' and jobs[at] != title { failed.push(jobs[at]) }
+  }
+
+  expect (named else "") == failed.join(", ")
+  jobs
+}
+
+fn Reading.add_extra_wait(edit self, line: Str) {
+  note = " (each on its own platform)"
+  ends =
+    line.trim_suffix(note).split_text(" → ").map(end => end.split_text(", ").map(name => "{name}"))
+  expect ends.size == 2
+  @add_waits(ends[0], ends[1], line.ends_with(note))
+}
+
+fn Reading.add_waits(edit self, sources: [Text], targets: [Text], is_per_platform: Bool) {
+  for from in sources {
+    for to in targets {
+      if not is_per_platform or from.cut_last('.').1 == to.cut_last('.').1 {
+        @waits.push((from, to))
+      }
+    }
+  }
+}
+
+// The symbols that README.md gives.
+table symbol_of(status: Status) -> Str {
+  :passed   => "✓"
+  :failed   => "✗"
+  :running  => "▶"
+  :pending  => "○"
+  :skipped  => "–"
+  :canceled => "⊘"
+}
+
+fn expect_reads_back(release: Pipeline) {
+  reading = read_outline(outline_of(release))
+  expect reading.dots.sorted()
+    == release.jobs.map(job => (job.name, "{symbol_of(job.status)}")).sorted()
+
+  var shown = List.filled(release.jobs.size, List<Size>())
+  for (from, to) in reading.waits { shown[id_of(release, to)].push(id_of(release, from)) }
+  expect all_orderings(shown) == all_orderings(release.needs())
+}
+
+fn id_of(release: Pipeline, name: Str) -> Size {
+  release.jobs.find_where(job => job.name == name) else panic("the outline names an unknown job")
+}
+
+test "an outline reads back as its pipeline's ordering, and each job's own status" (seed: u32) {
+  expect_reads_back(random_release(seed))
 }

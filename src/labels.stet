@@ -1,4 +1,5 @@
 // What a card or an arrow says, in the picture and in the outline alike.
+import json
 import ./arrows { Arrow }
 import ./blocks { Card }
 import ./pipeline { Job, JobId, Status }
@@ -35,9 +36,17 @@ pub fn platforms(jobs: [Job], card: Card) -> List<Text> {
   card.map(id => jobs[id].platform else panic("only jobs with a platform are folded"))
 }
 
+const per_platform_note = "(each on its own platform)"
+
 pub fn describe(jobs: [Job], arrow: Arrow) -> Text {
-  note = if arrow.pairing == :per_platform { " (each on its own platform)" } else { "" }
+  note = if arrow.pairing == :per_platform { " {per_platform_note}" } else { "" }
   "{names(jobs, arrow.from)} → {names(jobs, arrow.to)}{note}"
 }
 
-fn names(jobs: [Job], ids: [JobId]) -> Text { ids.map(id => jobs[id].name).join(", ") }
+fn names(jobs: [Job], ids: [JobId]) -> Text { ids.map(id => listed(jobs[id].name)).join(", ") }
+
+// Quotes a name that could be taken for the punctuation around it, and so for other waits.
+fn listed(name: Str) -> Text {
+  is_ambiguous = [",", "→", `"`, per_platform_note].any(mark => name.contains(mark))
+  if is_ambiguous { json.quote(name) } else { name }
+}

@@ -31,8 +31,18 @@ pub fn Block.lanes(self) -> List<Block> {
   if self is :parallel(lanes) { lanes } else { [self] }
 }
 
+pub spec fn cards_in(block: Block) -> [Card] {
+  match block {
+    :card(jobs) => [jobs]
+    :series(parts) | :parallel(parts) => parts.flat_map(part => cards_in(part))
+    :fold(inner) => cards_in(inner)
+  }
+}
+
 // Returns the cards in reading order.
 pub fn Block.cards(self) -> List<Card> {
+  claim result == cards_in(self)
+
   match self {
     :card(jobs) => [jobs]
     :series(parts) | :parallel(parts) => parts.flat_map(part => part.cards())

@@ -2,6 +2,7 @@
 // way to make one, so nothing is printed without that check.
 import ./arrows { Arrow }
 import ./blocks { Block }
+import ./checks
 import ./folding
 import ./nesting
 import ./ordering { Ordering }
@@ -16,6 +17,9 @@ pub fn Diagram.new(pipeline: Pipeline) -> Diagram {
   // Every job has one status dot.
   claim is_each_job_once(result.root.jobs(), pipeline.jobs.size)
 
+  // Chains fold together only when their structure matches.
+  claim checks.matching_folds(pipeline.jobs, pipeline.needs(), result.root)
+
   order = Ordering(pipeline)
   root = folding.fold(pipeline.jobs, order, nesting.nest(pipeline.jobs, order))
   diagram = Diagram { root, arrows: arrows.needed(pipeline.jobs, order, root) }
@@ -26,6 +30,7 @@ pub fn Diagram.new(pipeline: Pipeline) -> Diagram {
 fn Diagram.is_true_to(self, pipeline: Pipeline) -> Bool {
   is_each_job_once(@root.jobs(), pipeline.jobs.size)
     and ordering.is_same_ordering(@shown_needs(pipeline.jobs.size), pipeline.needs())
+    and checks.has_matching_folds(pipeline.jobs, Ordering(pipeline), @root)
 }
 
 fn is_each_job_once(dots: [JobId], job_count: Size) -> Bool {

@@ -108,3 +108,9 @@ test "the check refuses a lost or invented wait, and a lost or repeated job" {
   )
   expect not Diagram { root: wrong, arrows: [] }.is_true_to(release)
 }
+
+test "the check refuses a fold of different steps, though its ordering is right" {
+  folded = Diagram { root: :fold(:card([0, 1])), arrows: [] }
+  expect folded.is_true_to(sketch("a.x a.y"))
+  expect not folded.is_true_to(sketch("a.x b.y"))
+}

@@ -73,13 +73,20 @@ pub fn is_same_ordering(a: [List<JobId>], b: [List<JobId>]) -> Bool {
 
 // Each list has an item for each job.
 pub type Ordering {
+  pub readonly needs: List<List<JobId>>,
   pub readonly earlier: List<BitSet>,
   pub readonly later: List<BitSet>,
   // A job's needs, without those that its other needs already imply.
   pub readonly essential: List<List<JobId>>,
 }
+  claim @earlier.size == @needs.size
+  claim every job in 0..@needs.size {
+    every other: Int { @earlier[job].has(other) == waits_for(@needs, job, other) }
+  }
 
 pub fn Ordering.new(pipeline: Pipeline) -> Ordering {
+  claim result.needs == pipeline.needs()
+
   needs = pipeline.needs()
   earlier = ancestors(needs)
   var later = List.filled(needs.size, BitSet.new())
@@ -93,7 +100,7 @@ pub fn Ordering.new(pipeline: Pipeline) -> Ordering {
     direct.filter(need => not implied.has(need))
   })
 
-  Ordering { earlier, later, essential }
+  Ordering { needs, earlier, later, essential }
 }
 
 pub fn Ordering.is_before(self, first: JobId, second: JobId) -> Bool { @earlier[second].has(first) }

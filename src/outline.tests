@@ -1,4 +1,4 @@
-import ./samples { all_orderings, random_release, sketch }
+import ./samples { all_orderings, id_of, random_release, sketch }
 
 fn outline_of(release: Pipeline) -> Text { render(release, Diagram(release)) }
 
@@ -137,10 +137,6 @@ fn expect_reads_back(release: Pipeline) {
   var shown = List.filled(release.jobs.size, List<Size>())
   for (from, to) in reading.waits { shown[id_of(release, to)].push(id_of(release, from)) }
   expect all_orderings(shown) == all_orderings(release.needs())
-}
-
-fn id_of(release: Pipeline, name: Str) -> Size {
-  release.jobs.find_where(job => job.name == name) else panic("the outline names an unknown job")
 }
 
 test "an outline reads back as its pipeline's ordering, and each job's own status" (seed: u32) {

@@ -18,6 +18,10 @@ pub fn sketch(text: Str) -> Pipeline {
   Pipeline(Source { platforms: ["x", "y", "z"], jobs })
 }
 
+pub fn id_of(release: Pipeline, name: Str) -> Size {
+  release.jobs.find_where(job => job.name == name) else panic("no job has that name")
+}
+
 // A slow model: `result[a][b]` says whether job a has to finish before job b starts.
 pub fn all_orderings(needs: [List<Size>]) -> List<List<Bool>> {
   count = needs.size

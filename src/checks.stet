@@ -1,0 +1,73 @@
+// Checks that a finished diagram's folds mean what they look like. The specs here are about the
+// pipeline's own jobs and waits, and use nothing from the code that does the folding.
+import ./blocks { Block, Card }
+import ./ordering { Ordering, waits_for }
+import ./pipeline { Job, JobId }
+
+// Whether a card's jobs are one step, on two or more different platforms.
+spec fn one_step(jobs: [Job], card: [JobId]) -> Bool {
+  card.size > 1
+    and every id in card { id < jobs.size and jobs[id].platform is not none }
+    and every i in 0..card.size {
+      every j in 0..i {
+        jobs[card[i]].step == jobs[card[j]].step
+          and jobs[card[i]].platform != jobs[card[j]].platform
+      }
+    }
+}
+
+// Whether two cards have the same platforms in the same places, and one waits for the other either
+// on all of those or on none.
+spec fn lined_up(jobs: [Job], needs: [List<JobId>], a: [JobId], b: [JobId]) -> Bool {
+  a.size == b.size and every i in 0..a.size {
+    a[i] < jobs.size
+      and b[i] < jobs.size
+      and jobs[a[i]].platform == jobs[b[i]].platform
+      and waits_for(needs, a[i], b[i]) == waits_for(needs, a[0], b[0])
+  }
+}
+
+// Whether jobs share a card only inside a fold, and each fold's chains have the same steps in the
+// same order, on different platforms.
+pub spec fn matching_folds(jobs: [Job], needs: [List<JobId>], block: Block) -> Bool {
+  match block {
+    :card(card) => card.size == 1
+    :series(parts) | :parallel(parts) => every part in parts { matching_folds(jobs, needs, part) }
+    :fold(inner) => every a in blocks.cards_in(inner) {
+      one_step(jobs, a) and every b in blocks.cards_in(inner) { lined_up(jobs, needs, a, b) }
+    }
+  }
+}
+
+pub fn has_matching_folds(jobs: [Job], order: Ordering, block: Block) -> Bool {
+  claim result == matching_folds(jobs, order.needs, block)
+
+  match block {
+    :card(card) => card.size == 1
+    :series(parts) | :parallel(parts) => parts.all(part => has_matching_folds(jobs, order, part))
+    :fold(inner) => {
+      cards = inner.cards()
+      cards.all(a => is_one_step(jobs, a) and cards.all(b => is_lined_up(jobs, order, a, b)))
+    }
+  }
+}
+
+fn is_one_step(jobs: [Job], card: Card) -> Bool {
+  claim result == one_step(jobs, card)
+
+  for at, id in card {
+    if jobs[id].platform is none or jobs[id].step != jobs[card[0]].step { return false }
+    if any j in 0..at { jobs[card[j]].platform == jobs[id].platform } { return false }
+  }
+
+  card.size > 1
+}
+
+fn is_lined_up(jobs: [Job], order: Ordering, a: Card, b: Card) -> Bool {
+  claim result == lined_up(jobs, order.needs, a, b)
+
+  a.size == b.size and every i in 0..a.size {
+    jobs[a[i]].platform == jobs[b[i]].platform
+      and order.is_before(b[i], a[i]) == order.is_before(b[0], a[0])
+  }
+}

@@ -1,0 +1,44 @@
+import ./pipeline { Pipeline }
+import ./samples { id_of, sketch }
+
+// Reads jobs that are written as a.x+a.y.
+fn ids(release: Pipeline, names: Str) -> List<JobId> {
+  names.split('+').map(name => id_of(release, name))
+}
+
+// Puts these cards side by side, so that the blocks say nothing of their order.
+fn loose(release: Pipeline, cards: Str) -> Block {
+  :parallel(cards.words().map(card => Block.card(ids(release, card))))
+}
+
+fn may_fold(text: Str, cards: Str) -> Bool {
+  release = sketch(text)
+  nested = Block.series([:parallel([:fold(loose(release, cards))])])
+  has_matching_folds(release.jobs, Ordering(release), nested)
+}
+
+test "matching chains may fold, whatever else they wait for" {
+  expect may_fold("a.x a.y b.x<a.x b.y<a.y", "a.x+a.y b.x+b.y")
+  expect may_fold("key a.x a.y b.x<a.x,key b.y<a.y,a.x", "a.x+a.y b.x+b.y")
+}
+
+test "a fold of chains that don't match is refused" {
+  (text, cards) = each(
+    ("a.x a.y b.z", "a.x+a.y+b.z"),                        // another step
+    ("a.x a.y y.a", "a.x+a.y+y.a"),                        // one platform twice
+    ("a.x a", "a.x+a"),                                    // no platform
+    ("a.x", "a.x"),                                        // only one chain
+    ("a.x a.y b.x b.y", "a.x+a.y b.y+b.x"),                // dots under the wrong platform
+    ("a.x a.y a.z b.x b.y", "a.x+a.y+a.z b.x+b.y"),        // a missing job
+    ("a.x a.y b.x<a.x b.y", "a.x+a.y b.x+b.y"),            // a missing wait
+    ("a.x b.x<a.x b.y a.y<b.y", "a.x+a.y b.x+b.y"),        // the opposite order
+    ("a.x a.y gate<a.y b.x b.y<gate", "a.x+a.y b.x+b.y"),  // a wait through another job
+  )
+  expect not may_fold(text, cards)
+}
+
+test "jobs can't share a card outside a fold" {
+  release = sketch("a.x a.y")
+  expect has_matching_folds(release.jobs, Ordering(release), loose(release, "a.x a.y"))
+  expect not has_matching_folds(release.jobs, Ordering(release), loose(release, "a.x+a.y"))
+}

@@ -1,6 +1,7 @@
-// Checks that a finished diagram's folds mean what they look like. The specs here are about the
-// pipeline's own jobs and waits, and use nothing from the code that does the folding.
-import ./blocks { Block, Card }
+// Checks that a finished diagram's folds and arrows mean what they look like. The specs here are
+// about the pipeline's own jobs and waits, and use none of the code that finds folds or arrows.
+import ./arrows { Arrow }
+import ./blocks { Block, Card, CardIndex }
 import ./ordering { Ordering, waits_for }
 import ./pipeline { Job, JobId }
 
@@ -70,4 +71,64 @@ fn is_lined_up(jobs: [Job], order: Ordering, a: Card, b: Card) -> Bool {
     jobs[a[i]].platform == jobs[b[i]].platform
       and order.is_before(b[i], a[i]) == order.is_before(b[0], a[0])
   }
+}
+
+// Whether `end` is the jobs of `card` whose platforms `other` has too.
+spec fn shared_part(jobs: [Job], end: [JobId], card: [JobId], other: [JobId]) -> Bool {
+  every id in end { card.has(id) } and every id in card {
+    end.has(id) == any peer in other { jobs.get(peer)?.platform == jobs.get(id)?.platform }
+  }
+}
+
+// Whether a line between two cards can say just what the arrow does. A solid one touches one dot or
+// a whole card, and a dashed one stands for a wait within each platform that the cards share.
+spec fn fits(jobs: [Job], arrow: Arrow, source: Card, target: Card) -> Bool {
+  match arrow.pairing {
+    :all_to_all => (arrow.from == source or (arrow.from.size == 1 and source.has(arrow.from[0])))
+      and (arrow.to == target or (arrow.to.size == 1 and target.has(arrow.to[0])))
+    :per_platform => arrow.from.size == arrow.to.size
+      and shared_part(jobs, arrow.from, source, target)
+      and shared_part(jobs, arrow.to, target, source)
+      and every at, id in arrow.from { jobs.get(id)?.platform == jobs.get(arrow.to[at])?.platform }
+  }
+}
+
+pub spec fn drawable(jobs: [Job], cards: [Card], extra: [Arrow]) -> Bool {
+  every arrow in extra {
+    any source in cards {
+      any target in cards { fits(jobs, arrow, source, target) }
+    }
+  }
+}
+
+pub fn are_drawable(jobs: [Job], cards: [Card], extra: [Arrow]) -> Bool {
+  claim if result { drawable(jobs, cards, extra) }
+
+  index = CardIndex(cards)
+  extra.all(arrow => {
+    does_fit(jobs, arrow, cards[index.card_of(arrow.from[0])], cards[index.card_of(arrow.to[0])])
+  })
+}
+
+fn does_fit(jobs: [Job], arrow: Arrow, source: Card, target: Card) -> Bool {
+  claim result == fits(jobs, arrow, source, target)
+
+  match arrow.pairing {
+    :all_to_all => is_dot_or_card(arrow.from, source) and is_dot_or_card(arrow.to, target)
+    :per_platform => arrow.from.size == arrow.to.size
+      and is_shared_part(jobs, arrow.from, source, target)
+      and is_shared_part(jobs, arrow.to, target, source)
+      and arrow.waits().all(wait => jobs[wait.from].platform == jobs[wait.to].platform)
+  }
+}
+
+fn is_dot_or_card(end: [JobId], card: Card) -> Bool {
+  end == card or (end is [only] and card.has(only))
+}
+
+fn is_shared_part(jobs: [Job], end: [JobId], card: Card, other: Card) -> Bool {
+  claim result == shared_part(jobs, end, card, other)
+
+  end.all(id => card.has(id))
+    and card.all(id => end.has(id) == other.any(peer => jobs[peer].platform == jobs[id].platform))
 }

@@ -1,3 +1,4 @@
+import ./blocks { Pairing }
 import ./pipeline { Pipeline }
 import ./samples { id_of, sketch }
 
@@ -41,4 +42,22 @@ test "jobs can't share a card outside a fold" {
   release = sketch("a.x a.y")
   expect has_matching_folds(release.jobs, Ordering(release), loose(release, "a.x a.y"))
   expect not has_matching_folds(release.jobs, Ordering(release), loose(release, "a.x+a.y"))
+}
+
+fn may_draw(from: Str, to: Str, pairing: Pairing) -> Bool {
+  release = sketch("a.x a.y a.z b.x b.y b.z c.x c.z")
+  cards = loose(release, "a.x+a.y+a.z b.x+b.y+b.z c.x+c.z").cards()
+  arrow = Arrow { from: ids(release, from), to: ids(release, to), pairing }
+  are_drawable(release.jobs, cards, [arrow])
+}
+
+test may_draw {
+  "a.y", "b.z", :all_to_all                   => true
+  "a.x+a.y+a.z", "c.x+c.z", :all_to_all       => true
+  "a.x+a.y", "b.z", :all_to_all               => false  // It would be drawn from all of a.
+  "a.x", "b.x+c.x", :all_to_all               => false  // It would only be drawn to b.
+  "a.x+a.y+a.z", "b.x+b.y+b.z", :per_platform => true
+  "a.x+a.z", "c.x+c.z", :per_platform         => true
+  "a.x+a.z", "b.x+b.z", :per_platform         => false  // It would seem to cover y too.
+  "a.x+a.z", "c.z+c.x", :per_platform         => false  // These waits cross platforms.
 }

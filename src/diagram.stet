@@ -20,6 +20,9 @@ pub fn Diagram.new(pipeline: Pipeline) -> Diagram {
   // Chains fold together only when their structure matches.
   claim checks.matching_folds(pipeline.jobs, pipeline.needs(), result.root)
 
+  // No arrow stands for more or less than its line will show.
+  claim checks.drawable(pipeline.jobs, result.root.cards(), result.arrows)
+
   order = Ordering(pipeline)
   root = folding.fold(pipeline.jobs, order, nesting.nest(pipeline.jobs, order))
   diagram = Diagram { root, arrows: arrows.needed(pipeline.jobs, order, root) }
@@ -31,6 +34,7 @@ fn Diagram.is_true_to(self, pipeline: Pipeline) -> Bool {
   is_each_job_once(@root.jobs(), pipeline.jobs.size)
     and ordering.is_same_ordering(@shown_needs(pipeline.jobs.size), pipeline.needs())
     and checks.has_matching_folds(pipeline.jobs, Ordering(pipeline), @root)
+    and checks.are_drawable(pipeline.jobs, @root.cards(), @arrows)
 }
 
 fn is_each_job_once(dots: [JobId], job_count: Size) -> Bool {

@@ -114,3 +114,12 @@ test "the check refuses a fold of different steps, though its ordering is right"
   expect folded.is_true_to(sketch("a.x a.y"))
   expect not folded.is_true_to(sketch("a.x b.y"))
 }
+
+test "the check refuses one arrow from two cards, though its ordering is right" {
+  drawn = Diagram {
+    root: :parallel([:card([0]), :card([1]), :card([2])]),
+    arrows: [Arrow { from: [0, 1], to: [2] }],
+  }
+
+  expect not drawn.is_true_to(sketch("a b c<a,b"))
+}

@@ -1,4 +1,5 @@
 import ./diagram { Diagram }
+import ./plans { Plan }
 import ./samples { all_orderings, formula, random_release, sketch }
 
 fn folded(text: Str) -> Text {
@@ -43,4 +44,16 @@ test "in any fold, each platform has the same steps in the same order" (seed: u3
       }
     }
   }
+}
+
+fn expect_cards(plan: Plan, drawn: Diagram) {
+  cards = drawn.root.cards().map(card => card.map(id => plan.release.jobs[id].name).sorted())
+  expect cards.sorted() == plan.cards
+}
+
+test "in a pipeline that nests, just the matching chains fold, with no arrows" (seed: u32) {
+  plan = plans.random_plan(seed, plans.nested_chain)
+  drawn = Diagram(plan.release)
+  expect_cards(plan, drawn)
+  expect drawn.arrows.is_empty()
 }

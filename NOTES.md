@@ -23,6 +23,8 @@
   Where they don't, the cut with the fewest cards plus arrows wins, of those that are tried.
 - A chain folds whole or not at all, and has to be on one platform. So folds don't nest, and a
   platform with an extra step gets its own row.
+- Matching chains that run side by side, with no other waits, always fold, even if they're tangled
+  inside. The exception is chains that have one step twice, as in `test-linux` and `linux-test`.
 - Platforms match whole words, ignoring ASCII case. Several in one name make one, as in linux-x64.
   A folded job whose name is just a platform has the step `*`.
 - The largest lane is on top, and a fold's dots are in alphabetical order of platform.

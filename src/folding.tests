@@ -57,3 +57,14 @@ test "in a pipeline that nests, just the matching chains fold, with no arrows" (
   expect_cards(plan, drawn)
   expect drawn.arrows.is_empty()
 }
+
+test "matching chains fold even if they're tangled inside" (seed: u32) {
+  plan = plans.random_plan(seed, plans.any_chain)
+  expect_cards(plan, Diagram(plan.release))
+}
+
+test "matching tangles are cut alike, though their names sort differently" {
+  on_x = "a.x a.yy.x b.x<a.x c.x<a.x,a.yy.x"  // a.x sorts before a.yy.x, but a.z after a.yy.z.
+  expect folded("{on_x} {on_x.replace("x", "z")}")
+    == "([a.x+a.z (b.x+b.z | c.x+c.z)] | [a.yy.x+a.yy.z])"
+}

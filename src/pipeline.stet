@@ -72,24 +72,27 @@ pub fn Pipeline.new(source: Source) -> Pipeline {
     fail Problem.cycle(cycle.nodes.map(at => entries[at].name))
   }
 
-  positions =
-    List.filled_by(entries.size, at => at).sorted_by(at => (depths[at], entries[at].name[..]))
-  var ids: List<JobId> = List.filled(entries.size, 0)
-  for id, at in positions { ids[at] = id }
-
   known = if source.platforms is some(names) {
     names.map(name => "{name}")
   } else {
     platforms.usual
   }
 
+  // Numbers break the ties when a tangle is cut. Going by step puts each platform's jobs in the
+  // same order, so that matching tangles are cut alike, and can fold.
+  parts = entries.map(entry => platforms.split(entry.name, known))
+  positions = List
+    .filled_by(entries.size, at => at)
+    .sorted_by(at => (depths[at], parts[at].step[..], entries[at].name[..]))
+  var ids: List<JobId> = List.filled(entries.size, 0)
+  for id, at in positions { ids[at] = id }
+
   jobs = positions.map(at => {
     entry = entries[at]
-    parts = platforms.split(entry.name, known)
     Job {
       name: entry.name,
-      step: parts.step,
-      platform: parts.platform,
+      step: parts[at].step,
+      platform: parts[at].platform,
       status: entry.status,
       needs: Set.of(needs[at].map(need => ids[need])).keys().sorted(),
     }

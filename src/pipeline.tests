@@ -47,6 +47,6 @@ test "a misspelled field or status is refused, so that no wait or failure is los
 
 test "a file's own platforms replace the usual ones" {
   read = parse(`{"platforms": ["ps5"], "jobs": [{"name": "cook-linux"}, {"name": "cook-ps5"}]}`)
-  expect read.jobs.map(job => job.step) == ["cook-linux", "cook"]
-  expect read.jobs[0].platform is none and read.jobs[1].platform == "ps5"
+  expect read.jobs.map(job => job.step) == ["cook", "cook-linux"]
+  expect read.jobs[0].platform == "ps5" and read.jobs[1].platform is none
 }

@@ -39,6 +39,14 @@ pub fn nested_chain(edit rng: random.Rng) -> Chain {
   chain
 }
 
+// Makes a chain with any waits at all, which is often a tangle.
+pub fn any_chain(edit rng: random.Rng) -> Chain {
+  List.filled_by(
+    rng.between(4, 7),
+    step => List.filled_by(step, at => at).filter(_ => rng.chance(0.4)),
+  )
+}
+
 // Adds a block that waits for all of `needs`, and returns its jobs' names.
 fn Builder.add_block(
   edit self,

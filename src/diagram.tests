@@ -15,12 +15,14 @@ fn numbered_jobs(count: Size, has_wait: fn() -> Bool) -> Pipeline {
 // An ordering nests exactly when no four of its jobs make an N (Valdes, Tarjan and Lawler, 1982).
 fn has_n_shape(before: [List<Bool>]) -> Bool {
   jobs = List.filled_by(before.size, job => job)
-  jobs.any(a => jobs.any(b => jobs.any(c => jobs.any(d => {
-    before[a][c]
-      and before[b][c]
-      and before[b][d]
-      and [(a, b), (c, d), (a, d)].all(((x, y)) => not before[x][y] and not before[y][x])
-  }))))
+  jobs.any(b => {
+    later = jobs.filter(job => before[b][job])
+    jobs.filter(a => not before[a][b] and not before[b][a]).any(a => later.any(c => {
+      before[a][c] and later.any(d => {
+        [(c, d), (a, d)].all(((x, y)) => not before[x][y] and not before[y][x])
+      })
+    }))
+  })
 }
 
 fn expect_exact(release: Pipeline, diagram: Diagram) {
@@ -32,6 +34,14 @@ fn expect_exact(release: Pipeline, diagram: Diagram) {
     fewer = Diagram { ..diagram, arrows: diagram.arrows[..at] + diagram.arrows[at + 1..] }
     expect all_orderings(fewer.shown_needs(count)) != before
   }
+
+  // An arrow can stand for many waits, and not even one of those may be implied by the rest.
+  shown = diagram.shown_needs(count)
+  for wait in diagram.arrows.flat_map(arrow => arrow.waits()) {
+    expect shown[wait.to].count(need => need == wait.from or before[wait.from][need]) == 1
+  }
+
+  expect diagram.arrows.is_empty() == not has_n_shape(before)
 }
 
 test "every pipeline of five jobs is drawn exactly, with arrows only if it can't nest" {
@@ -42,9 +52,7 @@ test "every pipeline of five jobs is drawn exactly, with arrows only if it can't
       bits % 2 == 1
     })
 
-    diagram = Diagram(release)
-    expect_exact(release, diagram)
-    expect diagram.arrows.is_empty() == not has_n_shape(all_orderings(release.needs()))
+    expect_exact(release, Diagram(release))
   }
 }
 

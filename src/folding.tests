@@ -68,3 +68,27 @@ test "matching tangles are cut alike, though their names sort differently" {
   expect folded("{on_x} {on_x.replace("x", "z")}")
     == "([a.x+a.z (b.x+b.z | c.x+c.z)] | [a.yy.x+a.yy.z])"
 }
+
+// Returns a lane's steps and the order between them, if it's a fold or is all on one platform.
+fn signature(jobs: [Job], before: [List<Bool>], lane: Block) -> List<(Text, Text)>? {
+  ids = lane.cards().map(card => card[0])
+  platform = try jobs[ids[0]].platform
+  if lane is not :fold(_) and lane.jobs().any(id => jobs[id].platform != platform) { return none }
+  ids
+    .flat_map(a => {
+      ids.filter(b => a == b or before[a][b]).map(b => (jobs[a].step, jobs[b].step))
+    })
+    .sorted()
+}
+
+fn expect_fully_folded(jobs: [Job], before: [List<Bool>], block: Block) {
+  :series(parts) | :parallel(parts) = block else return
+  for part in parts { expect_fully_folded(jobs, before, part) }
+  signatures = block.lanes().filter_map(lane => signature(jobs, before, lane))
+  expect Set.of(signatures).size == signatures.size
+}
+
+test "however a pipeline is cut, no matching chains are left side by side" (seed: u32) {
+  release = random_release(seed)
+  expect_fully_folded(release.jobs, all_orderings(release.needs()), Diagram(release).root)
+}

@@ -64,6 +64,8 @@ pub type Side = start | finish
 
 // Returns the cards that the block starts with, or finishes with.
 pub fn Block.cards_at(self, side: Side) -> List<Card> {
+  claim every card in result { cards_in(self).has(card) }
+
   match self {
     :card(jobs) => [jobs]
     :series(stages) => stages[if side == :start { 0 } else { stages.size - 1 }].cards_at(side)
@@ -76,8 +78,49 @@ pub fn Block.cards_at(self, side: Side) -> List<Card> {
 // or that each waits for the one on its own platform.
 pub type Pairing = all_to_all | per_platform
 
+// Whether a line from `sources` to `targets` says that the job `to` waits for the job `from`.
+pub spec fn links(
+  pairing: Pairing,
+  sources: [JobId],
+  targets: [JobId],
+  from: Int,
+  to: Int,
+) -> Bool {
+  any i in 0..sources.size {
+    any j in 0..targets.size {
+      sources[i] == from and targets[j] == to and (pairing == :all_to_all or i == j)
+    }
+  }
+}
+
+// Whether a block says that `to` waits for `from`, by putting it in any later stage of a series.
+pub spec fn puts_before(block: Block, pairing: Pairing, from: Int, to: Int) -> Bool {
+  match block {
+    :card(_) => false
+    :fold(inner) => puts_before(inner, :per_platform, from, to)
+    :parallel(lanes) => any lane in lanes { puts_before(lane, pairing, from, to) }
+    :series(stages) => any j in 0..stages.size {
+      puts_before(stages[j], pairing, from, to)
+        or any i in 0..j { links_blocks(pairing, stages[i], stages[j], from, to) }
+    }
+  }
+}
+
+pub spec fn links_blocks(
+  pairing: Pairing,
+  first: Block,
+  second: Block,
+  from: Int,
+  to: Int,
+) -> Bool {
+  any source in cards_in(first) {
+    any target in cards_in(second) { links(pairing, source, target, from, to) }
+  }
+}
+
 pub fn Pairing.waits(self, sources: [JobId], targets: [JobId]) -> List<Wait> {
   require self == :all_to_all or sources.size == targets.size
+  claim every wait in result { links(self, sources, targets, wait.from, wait.to) }
 
   match self {
     :all_to_all => sources.flat_map(from => targets.map(to => Wait { from, to }))
@@ -87,12 +130,18 @@ pub fn Pairing.waits(self, sources: [JobId], targets: [JobId]) -> List<Wait> {
 
 // Returns the direct waits that someone who follows the block's lines would see.
 pub fn Block.waits(self) -> List<Wait> {
+  claim every wait in result { puts_before(self, :all_to_all, wait.from, wait.to) }
+
   var waits = List<Wait>()
   @add_waits(:all_to_all, edit waits)
   waits
 }
 
 fn Block.add_waits(self, pairing: Pairing, edit waits: List<Wait>) {
+  claim every wait in waits {
+    (old waits).has(wait) or puts_before(self, pairing, wait.from, wait.to)
+  }
+
   match self {
     :card(_) => {}
     :fold(inner) => inner.add_waits(:per_platform, edit waits)

@@ -1,9 +1,64 @@
-// Checks that a finished diagram's folds and arrows mean what they look like. The specs here are
-// about the pipeline's own jobs and waits, and use none of the code that finds folds or arrows.
+// Checks that a finished diagram's blocks, folds and arrows mean what they look like. The specs are
+// about the pipeline's own jobs and waits, and use none of the code that makes the diagram.
 import ./arrows { Arrow }
-import ./blocks { Block, Card, CardIndex }
+import ./blocks { Block, Card, CardIndex, Pairing }
 import ./ordering { Ordering, waits_for }
 import ./pipeline { Job, JobId }
+
+// Whether every wait that the block shows is a real one.
+spec fn invents_nothing(needs: [List<JobId>], block: Block, pairing: Pairing) -> Bool {
+  every from: Int, to: Int {
+    if blocks.puts_before(block, pairing, from, to) { waits_for(needs, to, from) }
+  }
+}
+
+// This tries each pair of jobs, so that it doesn't rely on `Block.waits` to list them all.
+pub fn is_real_block(order: Ordering, block: Block, pairing: Pairing) -> Bool {
+  claim if result { invents_nothing(order.needs, block, pairing) }
+
+  match block {
+    :card(_) => true
+    :fold(inner) => is_real_block(order, inner, :per_platform)
+    :parallel(lanes) => lanes.all(lane => is_real_block(order, lane, pairing))
+    :series(stages) => stages.all(stage => is_real_block(order, stage, pairing))
+      and are_in_order(order, stages, pairing)
+  }
+}
+
+fn are_in_order(order: Ordering, stages: [Block], pairing: Pairing) -> Bool {
+  claim if result {
+    every j in 0..stages.size {
+      every i in 0..j {
+        every from: Int, to: Int {
+          if blocks.links_blocks(pairing, stages[i], stages[j], from, to) {
+            waits_for(order.needs, to, from)
+          }
+        }
+      }
+    }
+  }
+
+  cards = stages.map(stage => stage.cards())
+  every j in 0..cards.size {
+    every i in 0..j {
+      cards[i].all(source => cards[j].all(target => is_real_line(order, pairing, source, target)))
+    }
+  }
+}
+
+pub fn is_real_line(order: Ordering, pairing: Pairing, sources: [JobId], targets: [JobId]) -> Bool {
+  claim if result {
+    every from: Int, to: Int {
+      if blocks.links(pairing, sources, targets, from, to) { waits_for(order.needs, to, from) }
+    }
+  }
+
+  every i, from in sources {
+    every j, to in targets {
+      (pairing == :per_platform and i != j) or order.is_before(from, to)
+    }
+  }
+}
 
 // Whether a card's jobs are one step, on two or more different platforms.
 spec fn one_step(jobs: [Job], card: [JobId]) -> Bool {

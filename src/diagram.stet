@@ -10,9 +10,20 @@ import ./pipeline { JobId, Pipeline }
 
 pub type Diagram { pub readonly root: Block, pub readonly arrows: List<Arrow> }
 
+// Whether the blocks or one of the arrows say that the job `to` waits for the job `from`.
+spec fn shows(diagram: Diagram, from: Int, to: Int) -> Bool {
+  blocks.puts_before(diagram.root, :all_to_all, from, to)
+    or any arrow in diagram.arrows { blocks.links(arrow.pairing, arrow.from, arrow.to, from, to) }
+}
+
 pub fn Diagram.new(pipeline: Pipeline) -> Diagram {
   // The blocks and arrows imply every wait of the pipeline, and no other.
   claim ordering.same_ordering(result.shown_needs(pipeline.jobs.size), pipeline.needs())
+
+  // Wherever a reader sees a job after another, however many stages later, it really waits for it.
+  claim every from: Int, to: Int {
+    if shows(result, from, to) { ordering.waits_for(pipeline.needs(), to, from) }
+  }
 
   // Every job has one status dot.
   claim is_each_job_once(result.root.jobs(), pipeline.jobs.size)
@@ -31,9 +42,12 @@ pub fn Diagram.new(pipeline: Pipeline) -> Diagram {
 }
 
 fn Diagram.is_true_to(self, pipeline: Pipeline) -> Bool {
+  order = Ordering(pipeline)
   is_each_job_once(@root.jobs(), pipeline.jobs.size)
     and ordering.is_same_ordering(@shown_needs(pipeline.jobs.size), pipeline.needs())
-    and checks.has_matching_folds(pipeline.jobs, Ordering(pipeline), @root)
+    and checks.is_real_block(order, @root, :all_to_all)
+    and @arrows.all(arrow => checks.is_real_line(order, arrow.pairing, arrow.from, arrow.to))
+    and checks.has_matching_folds(pipeline.jobs, order, @root)
     and checks.are_drawable(pipeline.jobs, @root.cards(), @arrows)
 }
 
@@ -43,6 +57,10 @@ fn is_each_job_once(dots: [JobId], job_count: Size) -> Bool {
 
 // Returns, for each job, the jobs that a line or an arrow leads to it from.
 fn Diagram.shown_needs(self, job_count: Size) -> List<List<JobId>> {
+  claim every to, direct in result {
+    every from in direct { shows(self, from, to) }
+  }
+
   var needs = List.filled(job_count, List<JobId>())
   for wait in @root.waits() + @arrows.flat_map(arrow => arrow.waits()) {
     needs[wait.to].push(wait.from)

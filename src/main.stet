@@ -16,6 +16,17 @@ data Options {
 
 Options is cli.Cli { file as "FILE", out as "-o --out" }
 
+// A diagram holds only job numbers, so it's drawn with the pipeline that it was checked against.
+claim before svg.render(release, drawn) {
+  last Diagram.new(release) returned made and made == drawn
+}
+
+claim before outline.render(release, drawn) {
+  last Diagram.new(release) returned made and made == drawn
+}
+
+claim before io.save_or_print(_, _) { Diagram.new returned _ }
+
 fn report(exit_code: u8, message: Str) -> u8 {
   io.report(exit_code, "pipeline-blocks: {system.unquoted_line(message)}")
 }

@@ -31,3 +31,11 @@ test "a caption wraps to its frame" {
   release = sketch("a.x.x.x a.y.y.y a.z.z.z")
   expect Layout(release.jobs, Diagram(release)).frames[0].caption == ["1:x-x-x 2:y-y-y", "3:z-z-z"]
 }
+
+test "a folded card is wide enough for a failure's whole name" {
+  long = "a-step-with-a-rather-long-name" + ".y".repeat(12)
+  release = sketch("a-step-with-a-rather-long-name.x {long}!")
+  [folded] = Layout(release.jobs, Diagram(release)).tiles else panic("the two jobs fold")
+  expect folded.label.failures == [long]
+  expect F64(folded.rect.across.size()) > F64(long.size * small_font) * 0.6
+}

@@ -11,6 +11,17 @@ test "each job has one dot, and each failure is named in visible text" (seed: u3
   }
 }
 
+test "each status has a mark of its own, and a color" {
+  marks = Status.all.map(status => {
+    drawn = dot(Point { x: 0, y: 0 }, "a", status).xml()
+    (_, some(path)) = drawn.cut_text("<path") else panic("a dot has a mark")
+    "{path}"
+  })
+
+  expect Set.of(marks).size == Status.all.size
+  for status in Status.all { expect style.xml().contains("\n.{status.name} \{ fill: #") }
+}
+
 test "names can't add markup" {
   release = pipeline.parse(`{"title": "<script>", "jobs": [{"name": "<script>&"}]}`)
   picture = render(release, Diagram(release))

@@ -68,6 +68,20 @@ test "folded pipelines are drawn exactly, with no needless arrow" (seed: u32) {
   expect_exact(release, Diagram(release))
 }
 
+test "chains that have one step twice, in two spellings, are drawn exactly" (seed: u32) {
+  var source = random_source(seed)
+  for edit job in source.jobs {
+    job.name = as_repeat(job.name)
+    for edit need in job.needs { need = as_repeat(need) }
+  }
+
+  release = Pipeline(source)
+  expect_exact(release, Diagram(release))
+}
+
+// Makes s1.x a second spelling of s0.x, and s3.x of s2.x.
+fn as_repeat(name: Str) -> Text { name.replace("s1.", "s0_").replace("s3.", "s2_") }
+
 // Returns the diagram, and the name that each of its job numbers stands for.
 fn shape(source: Source) -> (Diagram, List<Text>) {
   release = Pipeline(source)

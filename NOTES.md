@@ -22,9 +22,9 @@
 - Where jobs nest exactly, they're drawn that way, even if an arrow would let more of them fold.
   Where they don't, the cut with the fewest cards plus arrows wins, of those that are tried.
 - A chain folds whole or not at all, and has to be on one platform. So folds don't nest, and a
-  platform with an extra step gets its own row.
+  platform with an extra step gets its own row. Once a tangle is cut, each piece counts as a chain.
 - Matching chains that run side by side, with no other waits, always fold, even if they're tangled
-  inside. The exception is chains that have one step twice, as in `test-linux` and `linux-test`.
+  inside. But those that have one step twice, as in `test-linux` and `linux-test`, may stay apart.
 - Platforms match whole words, ignoring ASCII case. Several in one name make one, as in linux-x64.
   A folded job whose name is just a platform has the step `*`.
 - The largest lane is on top, and a fold's dots are in alphabetical order of platform.

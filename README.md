@@ -60,13 +60,29 @@ waits for every job on the left, unless the line ends with "(each on its own pla
 
 ## What's proved, checked and tested
 
-- **Checked on every run,** before anything is written: the blocks and arrows imply exactly the
-  pipeline's ordering, and hold each job once. The comparison of two orderings is proved right.
-  Listing the waits that a block or an arrow stands for is only tested.
-- **Proved:** a card's label has one dot for each of its jobs, with that job's status, and names
-  each failed one in full. Writing the label as SVG or text is only tested.
-- **Proved:** chains share a row only if their platforms differ and their structures are equal.
-  Working out a chain's platform and structure, and merging the row's cards, is only tested.
-- **Tested:** a pipeline that nests gets no arrows, no arrow is redundant, and no line crosses
-  another card. test/read_back.py recovers the ordering from the finished SVG's lines, and compares
-  it with the input. The way that a tangle is cut is a heuristic, so fewer arrows may be possible.
+**Checked on every run.** The diagram is found by heuristics, and then checked. It's proved that
+one which passes has these properties, and that the command draws no other. One that failed would
+stop the command with a panic. That this doesn't happen is only tested.
+- Wherever the blocks or an arrow put one job after another, it really waits for it.
+- Every wait of the pipeline can be followed through the blocks and arrows.
+- Each job is on one card, once.
+- Jobs share a card only in a fold. A fold's chains have the same steps in the same order, on
+  different platforms, and each of its cards has those platforms in the same places.
+- A solid arrow's ends are each one job or one whole card. A dashed one pairs just the platforms
+  that its two cards share.
+
+**Proved.** A card's label has one dot for each of its jobs, with that job's status, and names each
+failed one in full.
+
+**Only tested.** The check and the proofs start from the pipeline as it was read, and stop at the
+diagram and its labels. The rest is tested, mostly on generated pipelines:
+- Reading the file keeps each job's name, status and waits. Splitting a name into its step and
+  platform is tested too, and the check on folds takes those as given.
+- The SVG and the outline show what the diagram holds. test/read_back.py recovers the ordering and
+  each job's status from both, for up to about 1,000 jobs, and src/outline.tests reads outlines too.
+- Matching chains do fold, whether they nest or are tangled inside. Where other waits tangle them
+  with each other or with other jobs, they fold only if the cut leaves them side by side.
+- A pipeline gets arrows only if it can't nest, and no wait that an arrow stands for is redundant.
+  The way that a tangle is cut is a heuristic, so fewer arrows may be possible.
+- Statuses, the order of the file and implied waits don't change the blocks, folds or arrows.
+- Cards don't overlap, and no line crosses one.

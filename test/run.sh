@@ -24,6 +24,10 @@ expect_exit 0 "$PROGRAM" in
 expect_text out '1 failed'
 diff saved out
 
+cp in original
+expect_exit 2 "$PROGRAM" -o in < in
+cmp in original
+
 echo '{"jobs": [' > broken
 expect_exit 1 "$PROGRAM" broken
 

@@ -31,4 +31,5 @@
 - Where an extra wait is written out, a name is quoted as in JSON if it has a comma, a `→`, a `"` or
   the words "(each on its own platform)".
 - An arrow points back to the left only where folding has made a loop of cards.
-- `--out` replaces its file whole or not at all, and can't be the file named as the input.
+- `--out` replaces its file whole or not at all, and can't be the pipeline's own file, whether that's
+  named or comes by `<`. A pipe or `<>` hides its source, so `cat in | … -o in` isn't refused.

@@ -32,12 +32,20 @@ fn report(exit_code: u8, message: Str) -> u8 {
 }
 
 fn read_input(options: Options) -> List<u8> {
-  path = if options.file is some(file) { file.path() } else { none }
-  if path is some(source) and options.out is some(out) and io.is_same_file(source, out.path()) {
-    fail WouldOverwrite {}
+  if options.file is some(file) and file.path() is some(path) {
+    refuse_overwrite(io.stat(path), options.out)
+    return io.reader(path).read_all()
   }
 
-  io.reader_or_stdin(path).read_all()
+  redirected = io.open_stdin() else return io.read_stdin()
+  refuse_overwrite(redirected.stat(), options.out)
+  redirected.read_all()
+}
+
+fn refuse_overwrite(source: io.Stat?, out: cli.File?) {
+  if source is some(input) and out is some(file) and io.stat(file.path()) is some(output) {
+    if input.is_same_file(output) { fail WouldOverwrite {} }
+  }
 }
 
 type WouldOverwrite {}

@@ -37,6 +37,10 @@ test "each failure has its message and exit code" with scenarios {
   })
 }
 
+test "an --out that can't even be looked up is a failure to write" with scenarios {
+  with_tool(() => { expect run_command("in -o {"x".repeat(300)}").exit_code == 3 })
+}
+
 test "whatever fails, the saved diagram is the old one or the new one" with scenarios {
   with_tool(() => check_all_or_nothing("in -o old"))
 }

@@ -1,5 +1,5 @@
 // These tests run the real main on a simulated machine.
-import server/scenarios { CommandResult, check_all_or_nothing, read_file, run_command }
+import server/scenarios { CommandResult, check_all_or_nothing, main_host, read_file, run_command }
 
 const two_jobs = `{"jobs": [{"name": "a", "status": "failed"}, {"name": "b", "needs": ["a"]}]}`
 
@@ -37,8 +37,14 @@ test "each failure has its message and exit code" with scenarios {
   })
 }
 
-test "an --out that can't even be looked up is a failure to write" with scenarios {
-  with_tool(() => { expect run_command("in -o {"x".repeat(300)}").exit_code == 3 })
+test "whatever is wrong with --out, it's a failure to write" with scenarios {
+  out = each("no/out", "old/out", ".", "shut/out", "x".repeat(300))
+  with_tool(() => {
+    main_host().edit_disk(disk => disk.denied.push("shut/out"))
+    for result in [run_command("in -o {out}"), run_command("-o {out}", input: two_jobs)] {
+      expect result.exit_code == 3 and result.stderr.contains("can't write the diagram")
+    }
+  })
 }
 
 test "whatever fails, the saved diagram is the old one or the new one" with scenarios {

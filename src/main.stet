@@ -31,39 +31,39 @@ fn report(exit_code: u8, message: Str) -> u8 {
   io.report(exit_code, "pipeline-blocks: {system.unquoted_line(message)}")
 }
 
-fn read_input(options: Options) -> List<u8> {
-  if options.file is some(file) and file.path() is some(path) {
-    refuse_overwrite(io.stat(path), options.out)
-    return io.reader(path).read_all()
+// `file` says which file the bytes came from, if that's known.
+data Input { bytes: List<u8>, file: io.Stat? }
+
+fn read_input(operand: cli.FileOrDash?) -> Input {
+  if operand is some(file) and file.path() is some(path) {
+    return Input { bytes: io.reader(path).read_all(), file: io.stat(path) }
   }
 
-  redirected = io.open_stdin() else return io.read_stdin()
-  refuse_overwrite(redirected.stat(), options.out)
-  redirected.read_all()
-}
-
-fn refuse_overwrite(source: io.Stat?, out: cli.File?) {
-  if source is some(input) and out is some(file) and io.stat(file.path()) is some(output) {
-    if input.is_same_file(output) { fail WouldOverwrite {} }
-  }
+  redirected = io.open_stdin() else return Input { bytes: io.read_stdin(), file: none }
+  Input { bytes: redirected.read_all(), file: redirected.stat() }
 }
 
 type WouldOverwrite {}
 
-fn main() -> u8 {
-  options = cli.read<Options>("pipeline-blocks") catch e { return cli.report(e) }
-  input = read_input(options) catch e {
-    return match e {
-      WouldOverwrite(_) => report(2, "--out would overwrite the pipeline")
-      io.Error(reason) => report(2, "{reason}")
-    }
+fn write_output(out: Path?, output: Str, input: Input) {
+  if input.file is some(source) and out is some(path) and io.stat(path) is some(target) {
+    if source.is_same_file(target) { fail WouldOverwrite {} }
   }
 
-  release = pipeline.parse(input) catch problem { return report(1, problem.message()) }
+  io.save_or_print(out, add => add(output))
+}
+
+fn main() -> u8 {
+  options = cli.read<Options>("pipeline-blocks") catch e { return cli.report(e) }
+  input = read_input(options.file) catch e { return report(2, "{e}") }
+  release = pipeline.parse(input.bytes) catch problem { return report(1, problem.message()) }
   drawn = Diagram(release)
   output = if options.text { outline.render(release, drawn) } else { svg.render(release, drawn) }
-  io.save_or_print(options.out?.path(), add => add(output)) catch e {
-    return report(3, "can't write the diagram: {e}")
+  write_output(options.out?.path(), output, input) catch e {
+    return match e {
+      WouldOverwrite(_) => report(2, "--out would overwrite the pipeline")
+      io.Error(reason) => report(3, "can't write the diagram: {reason}")
+    }
   }
 
   0

@@ -4,7 +4,7 @@ import ./blocks { Block }
 import ./pipeline { Entry, Pipeline, Source, Status }
 
 // Reads a shorthand in which "a b! c<a,b" means that b failed, and that c waits for a and b. The
-// platforms are x, y and z.
+// platforms are w, x, y and z.
 pub fn sketch(text: Str) -> Pipeline {
   jobs = text.words().map(word => {
     (name, needs) = word.cut('<')
@@ -15,7 +15,7 @@ pub fn sketch(text: Str) -> Pipeline {
     }
   })
 
-  Pipeline(Source { platforms: ["x", "y", "z"], jobs })
+  Pipeline(Source { platforms: ["w", "x", "y", "z"], jobs })
 }
 
 pub fn id_of(release: Pipeline, name: Str) -> Size {

@@ -34,3 +34,9 @@ test "tangled chains fold even if one could nest inside another" {
   expect untangled("a.x b.x<a.x c.x<b.x a.y<b.x b.y<a.y c.y<b.y a.z b.z<a.z c.z<b.z,b.y")
     == ("[a.x+a.y+a.z b.x+b.y+b.z c.x+c.y+c.z]", 2)
 }
+
+test "a step that waits for every platform's build and for its own test folds on all of them" {
+  chains = ["w", "x", "y", "z"].map(on => "a.{on} b.{on}<a.{on} c.{on}<b.{on},a.w,a.x,a.y,a.z,key")
+  expect untangled("key {chains.join(" ")}").0
+    == "([a.w+a.x+a.y+a.z b.w+b.x+b.y+b.z c.w+c.x+c.y+c.z] | key)"
+}

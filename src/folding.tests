@@ -63,6 +63,13 @@ test "matching chains fold even if they're tangled inside" (seed: u32) {
   expect_cards(plan, Diagram(plan.release))
 }
 
+test "where every platform does the same, each step is one card, whatever it waits for" (
+  seed: u32,
+) {
+  plan = plans.symmetric_plan(seed)
+  expect_cards(plan, Diagram(plan.release))
+}
+
 test "matching tangles are cut alike, though their names sort differently" {
   on_x = "a.x a.yy.x b.x<a.x c.x<a.x,a.yy.x"  // a.x sorts before a.yy.x, but a.z after a.yy.z.
   expect folded("{on_x} {on_x.replace("x", "z")}")

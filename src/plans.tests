@@ -1,4 +1,4 @@
-// Pipelines that are built from nested blocks, so that a test knows which cards they should get.
+// Pipelines that are built to a plan, so that a test knows which cards they should get.
 import random
 import ./pipeline { Entry, Pipeline, Source }
 
@@ -16,9 +16,44 @@ type Builder { rng: random.Rng, jobs: List<Entry> = [], cards: List<List<Text>> 
 pub fn random_plan(seed: u32, make_chain: fn(edit random.Rng) -> Chain) -> Plan {
   var builder = Builder { rng: random.new(seed) }
   _ = builder.add_block(3, [], make_chain)
+  builder.plan()
+}
+
+// Makes steps with any waits at all, in which every platform does just the same. A step is a single
+// job or runs on each platform, and waits for an earlier one on its own platform or on all of them.
+pub fn symmetric_plan(seed: u32) -> Plan {
+  var builder = Builder { rng: random.new(seed) }
+  chosen = builder.rng.sample(platforms, builder.rng.between(2, 5))
+  for step in 0..builder.rng.between(4, 12) {
+    names: List<Text> = if builder.rng.chance(0.8) {
+      chosen.map(platform => "s{step}-{platform}")
+    } else {
+      ["s{step}"]
+    }
+
+    var needs = List.filled(names.size, List<Text>())
+    for other, earlier in copy builder.cards {
+      if not builder.rng.chance(0.6) { continue }
+
+      // Waits on all platforms mostly reach further back, or they'd leave little to tangle.
+      is_per_platform =
+        earlier.size == names.size and builder.rng.chance(if other >= step - 2 { 0.9 } else { 0.4 })
+      for at, edit own in needs {
+        if is_per_platform { own.push(earlier[at]) } else { own.extend(earlier) }
+      }
+    }
+
+    for at, name in names { builder.add_job(name, needs[at]) }
+    builder.cards.push(names)
+  }
+
+  builder.plan()
+}
+
+fn Builder.plan(self) -> Plan {
   Plan {
-    release: Pipeline(Source { platforms: platforms.map(name => "{name}"), jobs: builder.jobs }),
-    cards: builder.cards.map(card => card.sorted()).sorted(),
+    release: Pipeline(Source { platforms: platforms.map(name => "{name}"), jobs: @jobs }),
+    cards: @cards.map(card => card.sorted()).sorted(),
   }
 }
 

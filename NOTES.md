@@ -20,7 +20,9 @@
 - The order of the jobs in the file doesn't change the output.
 - A wait that other waits imply gets no arrow.
 - Where jobs nest exactly, they're drawn that way, even if an arrow would let more of them fold.
-  Where they don't, the cut with the fewest cards plus arrows wins, of those that are tried.
+  Where they don't, the cut with the fewest cards wins, of those that are tried, and arrows only
+  break a tie. So each step is one card if all platforms have the same steps and waits, and each
+  wait is on the job's own platform or on all of them.
 - A chain folds whole or not at all, and has to be on one platform. So folds don't nest, and a
   platform with an extra step gets its own row. Once a tangle is cut, each piece counts as a chain.
 - Matching chains that run side by side, with no other waits, always fold, even if they're tangled

@@ -44,13 +44,14 @@ fn nest_tangle(jobs: [Job], order: Ordering, tangle: BitSet, plan: Plan) -> Bloc
   blocks.in_parallel(lanes.map(lane => nest_part(jobs, order, lane, inner)))
 }
 
-// Tries each strategy on the whole tangle, and picks the one that leaves the fewest cards and
-// arrows. In a tie, it picks the one whose blocks show the most of the order.
+// Tries each strategy on the whole tangle, and picks the one that leaves the fewest cards, then the
+// fewest arrows, and then the one whose blocks show the most of the order. Cards come first, since
+// a platform that's left out of its fold to save arrows would look different from the rest.
 fn best_strategy(jobs: [Job], order: Ordering, tangle: BitSet) -> Strategy {
   trials = tangles.strategies().map(strategy => {
     block = folding.fold(jobs, order, nest_tangle(jobs, order, tangle, :follow(strategy)))
-    clutter = block.cards().size + arrows.needed(jobs, order, block).size
-    ((clutter, -ordered_pairs(block)), strategy)
+    arrow_count = arrows.needed(jobs, order, block).size
+    ((block.cards().size, arrow_count, -ordered_pairs(block)), strategy)
   })
 
   (_, best) = trials.min_by(((cost, _)) => cost) else panic("there are strategies")

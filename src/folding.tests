@@ -76,6 +76,11 @@ test "matching tangles are cut alike, though their names sort differently" {
     == "([a.x+a.z (b.x+b.z | c.x+c.z)] | [a.yy.x+a.yy.z])"
 }
 
+test "matching chains fold though they have one step twice" {
+  on_x = "x.yy yy.x b.x<x.yy c.x<b.x,yy.x"  // x.yy sorts before yy.x, but z.yy after yy.z.
+  expect folded("{on_x} {on_x.replace("x", "z")}") == "[(x.yy+z.yy b.x+b.z | yy.x+yy.z) c.x+c.z]"
+}
+
 // Returns a lane's steps and the order between them, if it's a fold or is all on one platform.
 fn signature(jobs: [Job], before: [List<Bool>], lane: Block) -> List<(Text, Text)>? {
   ids = lane.cards().map(card => card[0])

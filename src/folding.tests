@@ -70,6 +70,11 @@ test "where every platform does the same, each step is one card, whatever it wai
   expect_cards(plan, Diagram(plan.release))
 }
 
+test "chains fold if their names differ only by platform, however a step is repeated" (seed: u32) {
+  plan = plans.repeating_plan(seed)
+  expect_cards(plan, Diagram(plan.release))
+}
+
 test "matching tangles are cut alike, though their names sort differently" {
   on_x = "a.x a.yy.x b.x<a.x c.x<a.x,a.yy.x"  // a.x sorts before a.yy.x, but a.z after a.yy.z.
   expect folded("{on_x} {on_x.replace("x", "z")}")

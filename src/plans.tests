@@ -50,6 +50,25 @@ pub fn symmetric_plan(seed: u32) -> Plan {
   builder.plan()
 }
 
+// Makes copies of one chain whose names differ only by platform. Many of its jobs have the same
+// step, and the platforms sort on both sides of that step's name.
+pub fn repeating_plan(seed: u32) -> Plan {
+  var builder = Builder { rng: random.new(seed) }
+  chain = any_chain(edit builder.rng)
+  spellings: List<Text> = ["sign-?", "?-sign", "?/sign", "sign (?)", "[?] sign", "run-?", "?-run"]
+  steps = builder.rng.sample(spellings, chain.size)
+  chosen = builder.rng.sample(platforms, builder.rng.between(2, 4))
+  for at, earlier in chain {
+    builder.cards.push(chosen.map(platform => steps[at].replace("?", platform)))
+    for platform in chosen {
+      needs = earlier.map(other => steps[other].replace("?", platform))
+      builder.add_job(steps[at].replace("?", platform), needs)
+    }
+  }
+
+  builder.plan()
+}
+
 fn Builder.plan(self) -> Plan {
   Plan {
     release: Pipeline(Source { platforms: platforms.map(name => "{name}"), jobs: @jobs }),

@@ -26,7 +26,8 @@
 - A chain folds whole or not at all, and has to be on one platform. So folds don't nest, and a
   platform with an extra step gets its own row. Once a tangle is cut, each piece counts as a chain.
 - Matching chains that run side by side, with no other waits, always fold, even if they're tangled
-  inside. But those that have one step twice, as in `test-linux` and `linux-test`, may stay apart.
+  inside. If they have one step twice, as in `test-linux` and `linux-test`, that takes the same
+  spellings on each platform.
 - Platforms match whole words, ignoring ASCII case. Several in one name make one, as in linux-x64.
   A folded job whose name is just a platform has the step `*`.
 - The largest lane is on top, and a fold's dots are in alphabetical order of platform.

@@ -78,12 +78,13 @@ pub fn Pipeline.new(source: Source) -> Pipeline {
     platforms.usual
   }
 
-  // Numbers break the ties when a tangle is cut. Going by step puts each platform's jobs in the
-  // same order, so that matching tangles are cut alike, and can fold.
+  // Numbers break the ties when a tangle is cut. Going by step and spelling puts each platform's
+  // jobs in the same order, so that matching chains are cut alike and line up, and can fold.
   parts = entries.map(entry => platforms.split(entry.name, known))
+  spellings = entries.map(entry => platforms.spelling(entry.name, known))
   positions = List
     .filled_by(entries.size, at => at)
-    .sorted_by(at => (depths[at], parts[at].step[..], entries[at].name[..]))
+    .sorted_by(at => (depths[at], parts[at].step[..], spellings[at][..], entries[at].name[..]))
   var ids: List<JobId> = List.filled(entries.size, 0)
   for id, at in positions { ids[at] = id }
 

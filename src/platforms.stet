@@ -27,6 +27,20 @@ pub fn split(name: Str, platforms: [Text]) -> Parts {
   }
 }
 
+// Returns the name with a * for each platform. That tells "test-linux" from "linux-test", in the
+// same way on every platform.
+pub fn spelling(name: Str, platforms: [Text]) -> Text {
+  require platforms.all(platform => not platform.is_empty())
+
+  var spelled = "", rest = name
+  while find_word(rest, platforms) is some((start, end)) {
+    spelled.add("{rest[..start]}*")
+    rest = rest[end..]
+  }
+
+  spelled + rest
+}
+
 // Returns where the first of the words starts and ends. Of "x86" and "x86_64", the longer wins.
 fn find_word(text: [u8], words: [Text]) -> (Int, Int)? {
   for start in 0..text.size {

@@ -18,6 +18,8 @@ test "part of a word isn't a platform" {
   expect split(name, usual) == Parts { step: name, platform: none }
 }
 
+expect spelling("linux/build (x86_64)", usual) == "*/build (*)"
+
 test "any name leaves a step to show" (before: Text, platform: Text, after: Text) {
   parts = split("{before} p{platform} {after}", ["p{platform}"])
   expect not parts.step.is_empty() and parts.platform is not none

@@ -7,6 +7,7 @@ test "a platform is found wherever it is in a name" {
     ("test (windows, arm64)", "test", "windows-arm64"),
     ("test (linux, py3)", "test (py3)", "linux"),
     ("test [ios] slow", "test slow", "ios"),
+    ("[linux] build", "build", "linux"),
     ("größe: wasm", "größe", "wasm"),
     ("android", "*", "android"),
   )

@@ -14,6 +14,14 @@ test "a platform is found wherever it is in a name" {
   expect split(name, usual) == Parts { step, platform }
 }
 
+test "however a platform is set off, at either end of a name, just the step is left" {
+  gap = each(" ", "-", "_", ".", "/", ": ", ", ", " - ")
+  (open, close) = each(("", ""), ("(", ")"), ("[", "]"))
+  marked = each("{open}linux{close}", "linux{gap}{open}x64{close}", "{open}linux{gap}x64{close}")
+  name = each("{marked}{gap}unit-test", "unit-test{gap}{marked}")
+  expect split(name, usual).step == "unit-test"
+}
+
 test "part of a word isn't a platform" {
   name = each("warm-cache", "scenarios", "winget", "macé")
   expect split(name, usual) == Parts { step: name, platform: none }

@@ -63,14 +63,21 @@ fn is_in_word(text: [u8], at: Int) -> Bool {
 
 // Joins what was on each side of a platform, without the punctuation that set it off.
 fn close_gap(before: Str, after: Str) -> Text {
+  (left, right) = without_brackets(before, after)
+  var end = left.size
+  while end > 0 and separators.has(left[end - 1]) { end -= 1 }
+
+  // The punctuation on the right stays only where it takes the place of some on the left.
+  start = if 0 < end < before.size { 0 } else { right.skip(0, separators) }
+  "{left[..end]}{right[start..]}"
+}
+
+fn without_brackets(before: Str, after: Str) -> (Str, Str) {
   for (open, close) in [("(", ")"), ("[", "]")] {
     if before.strip_suffix(open) is some(left) and after.strip_prefix(close) is some(right) {
-      return "{left.trim_end()}{right}"
+      return (left, right)
     }
   }
 
-  var end = before.size
-  while end > 0 and separators.has(before[end - 1]) { end -= 1 }
-  start = if end < before.size { 0 } else { after.skip(0, separators) }
-  "{before[..end]}{after[start..]}"
+  (before, after)
 }

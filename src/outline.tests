@@ -1,3 +1,4 @@
+import ./pipeline { Entry, Source }
 import ./samples { all_orderings, id_of, random_release, sketch }
 
 fn outline_of(release: Pipeline) -> Text { render(release, Diagram(release)) }
@@ -26,6 +27,18 @@ test "an extra wait between two folds says whether it's all to all or per platfo
     .ends_with("extra waits\n  a.x, a.y → s.x, s.y (each on its own platform)\n")
   expect outline_of(sketch("{main_line} s.x<a.x,a.y s.y<a.x,a.y"))
     .ends_with("extra waits\n  a.x, a.y → s.x, s.y\n")
+}
+
+// Returns the outline of one step that failed on each of these platforms, without its heading.
+fn failed_on(platforms: [Str]) -> List<Text> {
+  jobs = platforms.map(on => Entry { name: "test {on}", status: :failed })
+  release = Pipeline(Source { platforms: platforms.map(on => "{on}"), jobs })
+  outline_of(release).lines()[1..].map(line => "{line}")
+}
+
+test "a platform or a failed job with a comma doesn't read as two" {
+  expect failed_on(["ipad, ios 17", "pixel"])
+    == [`on each of "ipad, ios 17", pixel`, `└─ ✗✗ test  FAILED: "test ipad, ios 17", test pixel`]
 }
 
 test "an empty pipeline has just its heading" {

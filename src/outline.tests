@@ -1,3 +1,5 @@
+import json
+import random
 import ./pipeline { Entry, Source }
 import ./samples { all_orderings, id_of, random_release, sketch }
 
@@ -39,6 +41,40 @@ fn failed_on(platforms: [Str]) -> List<Text> {
 test "a platform or a failed job with a comma doesn't read as two" {
   expect failed_on(["ipad, ios 17", "pixel"])
     == [`on each of "ipad, ios 17", pixel`, `└─ ✗✗ test  FAILED: "test ipad, ios 17", test pixel`]
+}
+
+// Reads names that have commas between them. One that begins with a quote is a JSON string.
+fn read_list(text: Str) -> List<Text> {
+  var names = List<Text>(), pending = ""
+  for piece in text.split_text(", ") {
+    pending += piece
+    name: Text = if not pending.starts_with(`"`) {
+      pending
+    } else {
+      json.decode<Text>(pending) catch _ {
+        pending += ", "
+        continue
+      }
+    }
+
+    names.push(name)
+    pending = ""
+  }
+
+  expect pending == ""
+  names
+}
+
+test "a fold's platforms and failures read back, whatever punctuation they have" (seed: u32) {
+  var rng = random.new(seed)
+  pieces: List<Text> = ["a", " ", ",", ", ", `"`, `\`, "→", "(", ")"]
+  platforms = List.filled_by(rng.between(2, 4), at => {
+    "p{at}" + List.filled_by(rng.below(5), _ => pieces[rng.below(pieces.size)]).join("")
+  })
+
+  [heading, card] = failed_on(platforms.map(on => on[..])) else panic("the jobs fold")
+  expect read_list(heading.trim_prefix("on each of ")) == platforms
+  expect read_list(card.cut_text("FAILED: ").1 else "") == platforms.map(on => "test {on}")
 }
 
 test "an empty pipeline has just its heading" {

@@ -31,8 +31,8 @@
 - Platforms match whole words, ignoring ASCII case. Several in one name make one, as in linux-x64.
   A folded job whose name is just a platform has the step `*`.
 - The largest lane is on top, and a fold's dots are in alphabetical order of platform.
-- Where an extra wait is written out, a name is quoted as in JSON if it has a comma, a `→`, a `"` or
-  the words "(each on its own platform)".
+- In an extra wait, and in the outline's lists of platforms and failures, a name is quoted as in JSON
+  if it has a comma, a `→`, a `"` or the words "(each on its own platform)".
 - An arrow points back to the left only where folding has made a loop of cards.
 - `--out` replaces its file whole or not at all, and can't be the pipeline's own file, whether that's
   named or comes by `<`. A pipe or `<>` hides its source, so `cat in | … -o in` isn't refused.

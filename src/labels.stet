@@ -43,9 +43,11 @@ pub fn describe(jobs: [Job], arrow: Arrow) -> Text {
   "{names(jobs, arrow.from)} → {names(jobs, arrow.to)}{note}"
 }
 
-fn names(jobs: [Job], ids: [JobId]) -> Text { ids.map(id => listed(jobs[id].name)).join(", ") }
+fn names(jobs: [Job], ids: [JobId]) -> Text { list(ids.map(id => jobs[id].name)) }
 
-// Quotes a name that could be taken for the punctuation around it, and so for other waits.
+pub fn list(items: [Text]) -> Text { items.map(item => listed(item)).join(", ") }
+
+// Quotes a name that could be taken for the punctuation around it, and so for other names.
 fn listed(name: Str) -> Text {
   is_ambiguous = [",", "→", `"`, per_platform_note].any(mark => name.contains(mark))
   if is_ambiguous { json.quote(name) } else { name }

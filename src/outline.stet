@@ -28,7 +28,7 @@ fn block_lines(jobs: [Job], block: Block) -> List<Text> {
     :series(stages) => branch(jobs, "in order", stages)
     :parallel(lanes) => branch(jobs, "side by side", lanes)
     :fold(inner) => {
-      title = "on each of {labels.platforms(jobs, inner.cards()[0]).join(", ")}"
+      title = "on each of {labels.list(labels.platforms(jobs, inner.cards()[0]))}"
       if inner is :series(stages) { return branch(jobs, "{title}, in order", stages) }
       branch(jobs, title, [inner])
     }
@@ -50,5 +50,5 @@ fn branch(jobs: [Job], title: Str, parts: [Block]) -> List<Text> {
 fn card_line(jobs: [Job], card: Card) -> Text {
   label = labels.of(jobs, card)
   line = "{label.dots.map(status => status.symbol).join("")} {label.title}"
-  if label.failures.is_empty() { line } else { "{line}  FAILED: {label.failures.join(", ")}" }
+  if label.failures.is_empty() { line } else { "{line}  FAILED: {labels.list(label.failures)}" }
 }

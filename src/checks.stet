@@ -1,9 +1,62 @@
 // Checks that a finished diagram's blocks, folds and arrows mean what they look like. The specs are
 // about the pipeline's own jobs and waits, and use none of the code that makes the diagram.
+import bitset { BitSet }
 import ./arrows { Arrow }
 import ./blocks { Block, Card, CardIndex, Pairing }
 import ./ordering { Ordering, waits_for }
 import ./pipeline { Job, JobId }
+
+// Whether every job is on a card, every dot is a job, and no two dots are the same job.
+pub spec fn one_dot_each(cards: [Card], job_count: Size) -> Bool {
+  every job: JobId {
+    (job < job_count) == any card in cards { card.has(job) }
+  } and no_repeats(cards)
+}
+
+spec fn no_repeats(cards: [Card]) -> Bool {
+  every a in 0..cards.size {
+    every i in 0..cards[a].size {
+      every j in 0..i { cards[a][j] != cards[a][i] }
+        and every b in 0..a { not cards[b].has(cards[a][i]) }
+    }
+  }
+}
+
+pub fn has_one_dot_each(cards: [Card], job_count: Size) -> Bool {
+  claim result == one_dot_each(cards, job_count)
+
+  var seen = BitSet.new()
+  for at, card in cards {
+    invariant no_repeats(cards[..at])
+    invariant every job: JobId {
+      seen.has(job) == any b in 0..at { cards[b].has(job) }
+    }
+
+    invariant every job: JobId {
+      if seen.has(job) { job < job_count }
+    }
+
+    for dot, id in card {
+      invariant every job: JobId {
+        seen.has(job)
+          == (any b in 0..at { cards[b].has(job) } or any j in 0..dot { card[j] == job })
+      }
+
+      invariant every job: JobId {
+        if seen.has(job) { job < job_count }
+      }
+
+      invariant every i in 0..dot {
+        every j in 0..i { card[j] != card[i] } and every b in 0..at { not cards[b].has(card[i]) }
+      }
+
+      if id >= job_count or seen.has(id) { return false }
+      seen.add(id)
+    }
+  }
+
+  every job in 0..job_count { seen.has(job) }
+}
 
 // Whether every wait that the block shows is a real one.
 spec fn invents_nothing(needs: [List<JobId>], block: Block, pairing: Pairing) -> Bool {

@@ -12,6 +12,13 @@ fn loose(release: Pipeline, cards: Str) -> Block {
   :parallel(cards.words().map(card => Block.card(ids(release, card))))
 }
 
+test "a lost, repeated or unknown job is refused" {
+  expect has_one_dot_each([[2, 0], [1]], 3) and has_one_dot_each([], 0)
+  expect not has_one_dot_each([[2, 0]], 3) and not has_one_dot_each([], 1)
+  expect not has_one_dot_each([[0, 1], [1]], 2) and not has_one_dot_each([[0, 0]], 1)
+  expect not has_one_dot_each([[0], [1]], 1)
+}
+
 test "a series is real if each job waits for all earlier stages, or in a fold for its own chain" {
   release = sketch("a.x a.y b.x<a.x b.y<a.y c<b.x,b.y")
   order = Ordering(release)

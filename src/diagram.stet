@@ -26,7 +26,7 @@ pub fn Diagram.new(pipeline: Pipeline) -> Diagram {
   }
 
   // Every job has one status dot.
-  claim is_each_job_once(result.root.jobs(), pipeline.jobs.size)
+  claim checks.one_dot_each(blocks.cards_in(result.root), pipeline.jobs.size)
 
   // Chains fold together only when their structure matches.
   claim checks.matching_folds(pipeline.jobs, pipeline.needs(), result.root)
@@ -43,16 +43,12 @@ pub fn Diagram.new(pipeline: Pipeline) -> Diagram {
 
 fn Diagram.is_true_to(self, pipeline: Pipeline) -> Bool {
   order = Ordering(pipeline)
-  is_each_job_once(@root.jobs(), pipeline.jobs.size)
+  checks.has_one_dot_each(@root.cards(), pipeline.jobs.size)
     and ordering.is_same_ordering(@shown_needs(pipeline.jobs.size), pipeline.needs())
     and checks.is_real_block(order, @root, :all_to_all)
     and @arrows.all(arrow => checks.is_real_line(order, arrow.pairing, arrow.from, arrow.to))
     and checks.has_matching_folds(pipeline.jobs, order, @root)
     and checks.are_drawable(pipeline.jobs, @root.cards(), @arrows)
-}
-
-fn is_each_job_once(dots: [JobId], job_count: Size) -> Bool {
-  dots.size == job_count and every job in 0..job_count { dots.count(dot => dot == job) == 1 }
 }
 
 // Returns, for each job, the jobs that a line or an arrow leads to it from.

@@ -127,4 +127,10 @@ pub fn longest_paths(needs: [List<Int>]) -> List<Int> {
 
 pub fn Pipeline.count(self, status: Status) -> Int { @jobs.count(job => job.status == status) }
 
-pub fn Pipeline.needs(self) -> List<List<JobId>> { @jobs.map(job => job.needs) }
+pub fn Pipeline.needs(self) -> List<List<JobId>> {
+  // The diagram is both made from these and checked against them, so the check can't see a slip
+  // here.
+  claim result.size == @jobs.size and every id, job in @jobs { result[id] == job.needs }
+
+  @jobs.map(job => job.needs)
+}

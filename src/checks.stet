@@ -28,9 +28,6 @@ pub fn has_one_dot_each(cards: [Card], job_count: Size) -> Bool {
   var seen = BitSet.new()
   for at, card in cards {
     invariant no_repeats(cards[..at])
-    invariant every job: JobId {
-      seen.has(job) == any b in 0..at { cards[b].has(job) }
-    }
 
     invariant every job: JobId {
       if seen.has(job) { job < job_count }
@@ -40,10 +37,6 @@ pub fn has_one_dot_each(cards: [Card], job_count: Size) -> Bool {
       invariant every job: JobId {
         seen.has(job)
           == (any b in 0..at { cards[b].has(job) } or any j in 0..dot { card[j] == job })
-      }
-
-      invariant every job: JobId {
-        if seen.has(job) { job < job_count }
       }
 
       invariant every i in 0..dot {

@@ -6,6 +6,11 @@ fn between_steps(text: Str) -> List<Text> {
   jobs = release.jobs
   ids: List<JobId> = List.filled_by(jobs.size, id => id)
   steps = ids.sorted_by(id => jobs[id].name[..]).group_by(id => jobs[id].step).values()
+
+  // A real fold never has a platform twice, and the arrows rely on that.
+  expect steps.all(
+    card => card.all(a => card.count(b => jobs[a].platform == jobs[b].platform) == 1)
+  )
   block = Block.parallel(steps.map(card => Block.fold(:card(card))))
   needed(jobs, Ordering(release), block).map(arrow => {
     ends = [arrow.from, arrow.to].map(end => end.map(id => jobs[id].name).join("+"))

@@ -2,8 +2,14 @@
 
 ## Open questions
 - SPEC.md gives no input format. The command reads JSON, and finds a job's platform in its name.
-- Does a wait on a job outside a chain count as part of that chain's structure? We say no. Such
-  chains still fold, and the extra arrow touches the one dot that it's about.
+- Does a wait on a job outside a chain count as part of that chain's structure? We say no, so such
+  chains may fold, with an arrow to the one dot that it's about.
+- Should folding win over an exact nesting? We say no. If only `sign-mac` waits for `key`, and that
+  nests, mac gets a row of its own. The alternative is one row and an arrow.
+- Should chains fold whose platform changes along the way, as from `build-linux` to `test-linux-x64`
+  and `test-linux-arm64`? We say no. The alternative is folds inside folds.
+- Are `linux-x64` and `x64-linux`, or `mac` and `macos`, one platform? We say no, so they get a dot
+  each in a fold, and a chain that uses both doesn't fold. The alternative is a table of aliases.
 
 ## Rules that must always hold
 1. The diagram never shows a job waiting for one that it doesn't really wait for.
@@ -31,8 +37,9 @@
 - Platforms match whole words, ignoring ASCII case. Several in one name make one, as in linux-x64.
   A folded job whose name is just a platform has the step `*`.
 - The largest lane is on top, and a fold's dots are in alphabetical order of platform.
-- In an extra wait, and in the outline's lists of platforms and failures, a name is quoted as in JSON
-  if it has a comma, a `→`, a `"` or the words "(each on its own platform)".
+- In an extra wait, and in the outline's lists of platforms and failures, a name is quoted as in
+  JSON if it has a comma, a `→`, a `"` or the words "(each on its own platform)".
 - An arrow points back to the left only where folding has made a loop of cards.
-- `--out` replaces its file whole or not at all, and can't be the pipeline's own file, whether that's
-  named or comes by `<`. A pipe or `<>` hides its source, so `cat in | … -o in` isn't refused.
+- `--out` replaces its file whole or not at all, and can't be the pipeline's own file, whether
+  that's named or comes by `<`. A pipe or `<>` hides its source, so `cat in | … -o in` isn't
+  refused.

@@ -25,7 +25,9 @@ The last command prints an outline in place of the SVG:
 
 With no file it reads standard input, and with no `-o` it prints. It exits with 1 for a mistake in
 the pipeline, 2 for a wrong option or unreadable input, and 3 if it can't write. A thousand jobs
-usually take under a second, though the most tangled thousand that we could devise take 23.
+usually take under a second. But time grows with the cube of a deep tangle's size, as when each job
+of one long chain waits for its twin in another. The worst that we could devise take about 1 second
+for 300 jobs, 5 for 600 and 22 for 1,000.
 
 ## The input
 
@@ -80,9 +82,10 @@ diagram and its labels. The rest is tested, mostly on generated pipelines:
   platform is tested too, and the check on folds takes those as given.
 - The SVG and the outline show what the diagram holds. test/read_back.py recovers the ordering and
   each job's status from both, for up to about 1,000 jobs, and src/outline.tests reads outlines too.
-- Matching chains do fold, whether they nest or are tangled inside. Where other waits tangle them
-  with each other or with other jobs, they fold only if the cut leaves them side by side.
+- Matching chains do fold, whether they nest, are tangled inside, or all wait for the same other
+  jobs. Where a stray wait sets one apart, it folds only if it's left side by side with the rest.
 - A pipeline gets arrows only if it can't nest, and no wait that an arrow stands for is redundant.
   The way that a tangle is cut is a heuristic, so fewer arrows may be possible.
 - Statuses, the order of the file and implied waits don't change the blocks, folds or arrows.
 - Cards don't overlap, and no line crosses one.
+- `--out` doesn't replace the pipeline's own file, or leave a part of a diagram.

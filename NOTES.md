@@ -1,27 +1,31 @@
 # Notes
 
 ## Open questions
-- SPEC.md gives no input format. The command reads JSON, and finds a job's platform in its name.
-- Does a wait on a job outside a chain count as part of that chain's structure? We say no, so such
-  chains may fold, with an arrow to the one dot that it's about.
-- Should folding win over an exact nesting? We say no. If only `sign-mac` waits for `key`, and that
-  nests, mac gets a row of its own. The alternative is one row and an arrow.
-- Should chains fold whose platform changes along the way, as from `build-linux` to `test-linux-x64`
-  and `test-linux-arm64`? We say no. The alternative is folds inside folds.
-- Are `linux-x64` and `x64-linux`, or `mac` and `macos`, one platform? We say no, so they get a dot
-  each in a fold, and a chain that uses both doesn't fold. The alternative is a table of aliases.
+- Should shards fold whose chains are tangled inside, as when each has `c` after `a` and `b`, and `d`
+  after just `b`? We say no: an arrow touches a whole batch, so it would invent waits between shards.
+  The alternative is a third kind of arrow, within each shard.
+- Do chains run side by side if an outside job waits for each one's first step, and each one's last
+  step waits for that job? We say no, since each shard then waits for the others, so they don't fold.
+- Does case count when a shard is looked for in a name, or when shards are sorted? We say no, as for
+  platforms. But `de` and `DE` are two shards, and `DE` goes first.
+- Should `--shards` find the 3 in `test (3)`? We say no, since a bracket ends that name.
 
 ## Rules that must always hold
 1. The diagram never shows a job waiting for one that it doesn't really wait for.
 2. Every wait in my pipeline can be followed in the diagram, through blocks and extra arrows.
-3. Chains share a row only if they have the same steps in the same order, on different platforms.
+3. Chains share a row only if they have the same steps in the same order, on different platforms,
+   and their shards and batches match too.
 4. Every job has exactly one status dot, which shows that job's status.
 5. A failed job is always named in full, even inside a folded row.
 6. No extra arrow repeats what the diagram already says, and a pipeline that nests has none.
+7. Different shards share a batch only if their chains have the same steps, order and outside waits.
+8. An arrow touches all of a batch or none of it.
+9. A release with 40 matching shards in each batch has no more cards or arrows than the same release
+   with 2.
 
 ## Other rules
 - A cycle, a repeated name, a wait on a missing job, and an unknown field or status are refused. So
-  is a name, title or platform that's blank or has a control character.
+  is a name, title, platform, shard or step that's blank or has a control character.
 - Failed jobs don't change the exit code, and statuses don't change the nesting or the folding.
 - The order of the jobs in the file doesn't change the output.
 - A wait that other waits imply gets no arrow.
@@ -29,16 +33,20 @@
   Where they don't, the cut with the fewest cards wins, of those that are tried, and arrows only
   break a tie. So each step is one card if all platforms have the same steps and waits, and each
   wait is on the job's own platform or on all of them.
-- A chain folds whole or not at all, and has to be on one platform. So folds don't nest, and a
-  platform with an extra step gets its own row. Once a tangle is cut, each piece counts as a chain.
+- A chain folds whole or not at all, and has to be on one platform. So platform folds don't hold
+  platform folds, and a platform with an extra step or shard gets its own row. Once a tangle is cut,
+  each piece counts as a chain. Waits on jobs outside a chain don't stop a platform fold.
+- Shards fold before any tangle is cut, and a cut never splits a shard fold. A wait that's about
+  only some of its steps gets an arrow.
 - Matching chains that run side by side, with no other waits, always fold, even if they're tangled
   inside. If they have one step twice, as in `test-linux` and `linux-test`, that takes the same
   spellings on each platform.
 - Platforms match whole words, ignoring ASCII case. Several in one name make one, as in linux-x64.
-  A folded job whose name is just a platform has the step `*`.
-- The largest lane is on top, and a fold's dots are in alphabetical order of platform.
-- In an extra wait, and in the outline's lists of platforms and failures, a name is quoted as in
-  JSON if it has a comma, a `→`, a `"` or the words "(each on its own platform)".
+  There are no aliases, so `mac` isn't `macos`, and `linux-x64` isn't `x64-linux`.
+- A folded job whose name is just a platform, a shard or both has the step `*`.
+- The lane with the most jobs is on top, and a fold's dots are in alphabetical order of platform.
+- In an extra wait, and in the outline's lists of platforms, shards and failures, a name is quoted
+  as in JSON if it has a comma, a `→`, a `"`, "(batch of" or "(each on its own platform)".
 - An arrow points back to the left only where folding has made a loop of cards.
 - `--out` replaces its file whole or not at all, and can't be the pipeline's own file, whether
   that's named or comes by `<`. A pipe or `<>` hides its source, so `cat in | … -o in` isn't

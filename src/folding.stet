@@ -3,21 +3,23 @@ import ./blocks { Block }
 import ./ordering { Ordering }
 import ./pipeline { Job, JobId }
 
-// A lane whose jobs are all on one platform. They're sorted by step, so that two chains line up.
+// A lane whose jobs are all on one platform. They're sorted by step and shard, so that two chains
+// line up.
 data Chain { platform: Text, jobs: List<JobId>, structure: List<Link>, block: Block }
 
 // A job's step, and whether it waits for each job of its chain. That comes from the true order and
 // not from the blocks, which may leave out a wait that only one platform has.
-data Link { step: Text, waits_for: List<Bool> }
+data Link { step: Text, shard: Text?, waits_for: List<Bool> }
 
 fn as_chain(jobs: [Job], order: Ordering, lane: Block) -> Chain? {
   var ids = lane.jobs()
   platform = try jobs[ids[0]].platform
   if ids.any(id => jobs[id].platform != platform) { return none }
 
-  ids.sort_by(id => (jobs[id].step[..], id))
+  ids.sort_by(id => (jobs[id].step[..], jobs[id].shard else "", id))
   structure = ids.map(id => Link {
     step: jobs[id].step,
+    shard: jobs[id].shard,
     waits_for: ids.map(other => order.is_before(other, id)),
   })
 

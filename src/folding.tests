@@ -18,6 +18,8 @@ test "chains that differ only by platform fold" {
 test "chains that differ in anything else don't fold" {
   text = each(
     "a.x b.y",                                  // the step
+    "a.x:1 a.y:2",                              // the shard
+    "a.x:1 a.y",                                // having a shard
     "a.x x.a",                                  // two spellings on one platform
     "a.x b.x<a.x b.y a.y<b.y",                  // the order
     "a.x b.x<a.x c.x<a.x a.y b.y<a.y c.y<b.y",  // a fork

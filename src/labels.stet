@@ -28,7 +28,16 @@ pub fn of(jobs: [Job], card: Card) -> Label {
   dots = card.map(id => jobs[id].status)
   if card is [only] { return Label { title: jobs[only].name, dots, failures: [] } }
   failures = card.filter(id => jobs[id].status == :failed).map(id => jobs[id].name)
-  Label { title: jobs[card[0]].step, dots, failures }
+  Label { title: folded_title(jobs, card), dots, failures }
+}
+
+fn folded_title(jobs: [Job], card: Card) -> Text {
+  first = jobs[card[0]]
+  if first.shard is some(shard) and card.all(id => jobs[id].shard == first.shard) {
+    return "{first.step} [{shard}]"
+  }
+
+  first.step
 }
 
 // Returns the platform of each dot on a folded card.

@@ -31,6 +31,10 @@ test "an extra wait between two folds says whether it's all to all or per platfo
     .ends_with("extra waits\n  a.x, a.y → s.x, s.y\n")
 }
 
+test "a platform fold of one shard has that shard in its title" {
+  expect outline_of(sketch("a.x:2 a.y:2")).ends_with("on each of x, y\n└─ ✓✓ a [2]\n")
+}
+
 // Returns the outline of one step that failed on each of these platforms, without its heading.
 fn failed_on(platforms: [Str]) -> List<Text> {
   jobs = platforms.map(on => Entry { name: "test {on}", status: :failed })

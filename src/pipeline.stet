@@ -3,6 +3,7 @@ import graph
 import json { Json }
 import unicode
 import ./platforms
+import ./shards
 
 pub table Status | symbol: Str {
   passed         | "✓"
@@ -18,8 +19,15 @@ pub Status is Json
 // A job's index in its pipeline.
 pub type JobId = Size
 
-// `step` is the name without its platform.
-pub data Job { name: Text, step: Text, platform: Text?, status: Status, needs: List<JobId> }
+// Unless the file states it, `step` is the name without its platform and shard.
+pub data Job {
+  name: Text,
+  step: Text,
+  platform: Text?,
+  shard: Text? = none,
+  status: Status,
+  needs: List<JobId>,
+}
 
 // Each job comes after all that it needs. The numbering doesn't depend on the order of the file.
 pub type Pipeline { pub readonly title: Text, pub readonly jobs: List<Job> }
@@ -31,7 +39,14 @@ fn is_one_line(text: Str) -> Bool {
 }
 
 // A job and a pipeline, as the file gives them.
-pub data Entry { name: Name, status: Status = :pending, needs: List<Name> = [] }
+pub data Entry {
+  name: Name,
+  status: Status = :pending,
+  needs: List<Name> = [],
+  platform: Name? = none,
+  shard: Name? = none,
+  step: Name? = none,
+}
 
 pub data Source {
   title: Name = "Release pipeline",
@@ -80,11 +95,19 @@ pub fn Pipeline.new(source: Source) -> Pipeline {
 
   // Numbers break the ties when a tangle is cut. Going by step and spelling puts each platform's
   // jobs in the same order, so that matching chains are cut alike and line up, and can fold.
-  parts = entries.map(entry => platforms.split(entry.name, known))
-  spellings = entries.map(entry => platforms.spelling(entry.name, known))
-  positions = List
-    .filled_by(entries.size, at => at)
-    .sorted_by(at => (depths[at], parts[at].step[..], spellings[at][..], entries[at].name[..]))
+  parts = entries.map(entry => entry.parts(known))
+  keys = List.filled_by(entries.size, at => {
+    (
+      depths[at],
+      parts[at].step[..],
+      parts[at].place(),
+      parts[at].spelling[..],
+      entries[at].name[..],
+    )
+  })
+
+  var positions = List.filled_by(entries.size, at => at)
+  positions.sort_with((a, b) => keys[a] < keys[b])
   var ids: List<JobId> = List.filled(entries.size, 0)
   for id, at in positions { ids[at] = id }
 
@@ -94,12 +117,42 @@ pub fn Pipeline.new(source: Source) -> Pipeline {
       name: entry.name,
       step: parts[at].step,
       platform: parts[at].platform,
+      shard: parts[at].shard,
       status: entry.status,
       needs: Set.of(needs[at].map(need => ids[need])).keys().sorted(),
     }
   })
 
   Pipeline { title: source.title, jobs }
+}
+
+data Parts { step: Text, platform: Text?, shard: Text?, spelling: Text }
+
+// Takes what the entry states, and finds the rest in its name.
+fn Entry.parts(self, known: [Text]) -> Parts {
+  stated: List<Text> = if @platform is some(platform) { [platform.lower_ascii()] } else { [] }
+  sought: [Text] = if stated.is_empty() { known } else { stated }
+  found = platforms.split(@name, sought)
+  var parts = Parts {
+    step: found.step,
+    platform: if stated is [platform] { platform } else { found.platform },
+    shard: @shard,
+    spelling: platforms.spelling(@name, sought),
+  }
+
+  if parts.shard is some(shard) {
+    parts.step = platforms.without_shard(parts.step, shard)
+    parts.spelling = platforms.spelling(parts.spelling, [shard])
+  }
+
+  if @step is some(step) { parts.step = step }
+  parts
+}
+
+// Orders the shards of one step, as their dots would be.
+fn Parts.place(self) -> (Text, shards.SortKey) {
+  shard = @shard else return ("", shards.sort_key(""))
+  (@platform else "", shards.sort_key(shard))
 }
 
 // Returns, for each entry, the positions in the file of the entries that it needs.

@@ -50,3 +50,30 @@ test "a file's own platforms replace the usual ones" {
   expect read.jobs.map(job => job.step) == ["cook", "cook-linux"]
   expect read.jobs[0].platform == "ps5" and read.jobs[1].platform is none
 }
+
+// Returns "step|platform|shard" for the job that has these fields.
+fn parts_of(fields: Str) -> Text {
+  job = parse("\{\"jobs\": [\{{fields}}]}").jobs[0]
+  "{job.step}|{job.platform else ""}|{job.shard else ""}"
+}
+
+test parts_of {
+  `"name": "cook-PS5-linux", "platform": "Ps5"`              => "cook-linux|ps5|"
+  `"name": "ps5-cook-ps5", "platform": "ps5"`                => "cook|ps5|"
+  `"name": "Xcode for mac", "platform": "macOS-14"`          => "Xcode for mac|macos-14|"
+  `"name": "make-linux", "step": "Build"`                    => "Build|linux|"
+  `"name": "l10n-linux-pt-br", "shard": "pt-BR"`             => "l10n|linux|pt-BR"
+  `"name": "de-dupe-de-index", "shard": "de"`                => "de-dupe-index||de"
+  `"name": "test (linux, 3.10)", "shard": "3.10"`            => "test|linux|3.10"
+  `"name": "test-12", "shard": "2"`                          => "test-12||2"
+  `"name": "t-14-os-14", "platform": "os-14", "shard": "14"` => "t|os-14|14"
+  `"name": "linux/é", "shard": "é"`                          => "*|linux|é"
+  `"name": "a-2", "shard": "2", "step": "run 2"`             => "run 2||2"
+  `"name": "test-2"`                                         => "test-2||"
+}
+
+test "a platform, a shard and a step have a name's limits" {
+  field = each("platform", "shard", "step")
+  value = each(`""`, `" "`, `"a\nb"`, "3")
+  expect parts_of("\"name\": \"a\", \"{field}\": {value}") fails Problem.malformed(_)
+}

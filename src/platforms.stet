@@ -1,4 +1,4 @@
-// Finds the platform in a job's name.
+// Finds the platform in a job's name, and takes it or a shard out.
 
 pub const usual: List<Text> = [
   "linux", "ubuntu", "alpine", "macos", "mac", "darwin", "osx", "windows", "win", "win32", "win64",
@@ -21,10 +21,22 @@ pub fn split(name: Str, platforms: [Text]) -> Parts {
     step = close_gap(step[..start], step[end..])
   }
 
-  Parts {
-    step: if step.is_empty() { "*" } else { step },
-    platform: if found.is_empty() { none } else { found.join("-") },
+  Parts { step: or_star(step), platform: if found.is_empty() { none } else { found.join("-") } }
+}
+
+// Takes out the last place where the shard is a whole word of the step, in either case.
+pub fn without_shard(step: Str, shard: Str) -> Text {
+  for start in reverse 0..step.size {
+    if not is_in_word(step, start - 1) and end_of_word(step, start, shard) is some(end) {
+      return or_star(close_gap(step[..start], step[end..]))
+    }
   }
+
+  step
+}
+
+fn or_star(take step: Text) -> Text {
+  if step.is_empty() { "*" } else { step }
 }
 
 // Returns the name with a * for each platform. That tells "test-linux" from "linux-test", in the
@@ -45,16 +57,17 @@ pub fn spelling(name: Str, platforms: [Text]) -> Text {
 fn find_word(text: [u8], words: [Text]) -> (Int, Int)? {
   for start in 0..text.size {
     if is_in_word(text, start - 1) { continue }
-    ends = words.filter_map(word => {
-      end = start + word.size
-      is_match = (try text.slice(start, end)).equals_no_case_ascii(word)
-      if is_match and not is_in_word(text, end) { end } else { none }
-    })
-
+    ends = words.filter_map(word => end_of_word(text, start, word))
     if ends.max() is some(end) { return (start, end) }
   }
 
   none
+}
+
+fn end_of_word(text: [u8], start: Size, word: Str) -> Int? {
+  end = start + word.size
+  is_match = (try text.slice(start, end)).equals_no_case_ascii(word)
+  if is_match and not is_in_word(text, end) { end } else { none }
 }
 
 fn is_in_word(text: [u8], at: Int) -> Bool {

@@ -33,3 +33,8 @@ test "any name leaves a step to show" (before: Text, platform: Text, after: Text
   parts = split("{before} p{platform} {after}", ["p{platform}"])
   expect not parts.step.is_empty() and parts.platform is not none
 }
+
+test "any shard leaves a step to show" (before: Text, shard: Text, after: Text) {
+  step = "{before} s{shard} {after}"
+  expect 0 < without_shard(step, "s{shard}").size < step.size
+}

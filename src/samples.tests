@@ -4,12 +4,13 @@ import ./blocks { Block }
 import ./pipeline { Entry, Pipeline, Source, Status }
 
 // Reads a shorthand in which "a b! c<a,b" means that b failed, and that c waits for a and b. The
-// platforms are w, x, y and z.
+// platforms are w, x, y and z, and a.x:2 is in shard 2.
 pub fn sketch(text: Str) -> Pipeline {
   jobs = text.words().map(word => {
     (name, needs) = word.cut('<')
     Entry {
       name: name.trim_suffix("!"),
+      shard: name.trim_suffix("!").cut(':').1.map(shard => "{shard}"),
       status: if name.ends_with("!") { :failed } else { :passed },
       needs: if needs is some(names) { names.split(',').map(need => "{need}") } else { [] },
     }

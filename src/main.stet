@@ -12,6 +12,7 @@ data Options {
   file: cli.FileOrDash?,  // the pipeline, as JSON (default: standard input)
   out: cli.File?,         // save to this file (default: standard output)
   text: Bool,             // write a text outline in place of the SVG
+  shards: Bool,           // take the number that ends a job's name as its shard
 }
 
 Options is cli.Cli { file as "FILE", out as "-o --out" }
@@ -56,7 +57,10 @@ fn write_output(out: Path?, output: Str, input: Input) {
 fn main() -> u8 {
   options = cli.read<Options>("pipeline-blocks") catch e { return cli.report(e) }
   input = read_input(options.file) catch e { return report(2, "{e}") }
-  release = pipeline.parse(input.bytes) catch problem { return report(1, problem.message()) }
+  release = pipeline.parse(input.bytes, options.shards) catch problem {
+    return report(1, problem.message())
+  }
+
   drawn = Diagram(release)
   output = if options.text { outline.render(release, drawn) } else { svg.render(release, drawn) }
   write_output(options.out?.path(), output, input) catch e {

@@ -24,6 +24,14 @@ test "it reads a file or standard input, and prints or saves" with scenarios {
   })
 }
 
+test "a shard is guessed only with --shards" with scenarios {
+  input = `{"jobs": [{"name": "test-2-linux"}, {"name": "test-2-mac"}]}`
+  with_tool(() => {
+    expect run_command("--text", input: input).stdout.ends_with("○○ test-2\n")
+    expect run_command("--text --shards", input: input).stdout.ends_with("○○ test [2]\n")
+  })
+}
+
 test "each failure has its message and exit code" with scenarios {
   with_tool(() => {
     expect run_command("-o old", input: `{"jobs": [{"name": "a", "needs": ["a"]}]}`)

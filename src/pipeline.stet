@@ -75,12 +75,12 @@ pub fn Problem.message(self) -> Text {
   }
 }
 
-pub fn parse(input: [u8]) -> Pipeline {
+pub fn parse(input: [u8], guess_shards: Bool = false) -> Pipeline {
   source = json.decode_strict<Source>(input) catch e { fail Problem.malformed("{e}") }
-  Pipeline(source)
+  Pipeline(source, guess_shards)
 }
 
-pub fn Pipeline.new(source: Source) -> Pipeline {
+pub fn Pipeline.new(source: Source, guess_shards: Bool = false) -> Pipeline {
   entries = source.jobs
   needs = resolve_needs(entries)
   depths = longest_paths(needs) catch cycle {
@@ -95,7 +95,7 @@ pub fn Pipeline.new(source: Source) -> Pipeline {
 
   // Numbers break the ties when a tangle is cut. Going by step and spelling puts each platform's
   // jobs in the same order, so that matching chains are cut alike and line up, and can fold.
-  parts = entries.map(entry => entry.parts(known))
+  parts = entries.map(entry => entry.parts(known, guess_shards))
   keys = List.filled_by(entries.size, at => {
     (
       depths[at],
@@ -129,14 +129,15 @@ pub fn Pipeline.new(source: Source) -> Pipeline {
 data Parts { step: Text, platform: Text?, shard: Text?, spelling: Text }
 
 // Takes what the entry states, and finds the rest in its name.
-fn Entry.parts(self, known: [Text]) -> Parts {
+fn Entry.parts(self, known: [Text], guess_shards: Bool) -> Parts {
   stated: List<Text> = if @platform is some(platform) { [platform.lower_ascii()] } else { [] }
   sought: [Text] = if stated.is_empty() { known } else { stated }
   found = platforms.split(@name, sought)
+  may_guess = guess_shards and @shard is none and @step is none
   var parts = Parts {
     step: found.step,
     platform: if stated is [platform] { platform } else { found.platform },
-    shard: @shard,
+    shard: if may_guess { platforms.final_number(found.step) } else { @shard },
     spelling: platforms.spelling(@name, sought),
   }
 

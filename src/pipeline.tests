@@ -52,10 +52,13 @@ test "a file's own platforms replace the usual ones" {
 }
 
 // Returns "step|platform|shard" for the job that has these fields.
-fn parts_of(fields: Str) -> Text {
-  job = parse("\{\"jobs\": [\{{fields}}]}").jobs[0]
+fn read_parts(fields: Str, guess_shards: Bool) -> Text {
+  job = parse("\{\"jobs\": [\{{fields}}]}", guess_shards).jobs[0]
   "{job.step}|{job.platform else ""}|{job.shard else ""}"
 }
+
+fn parts_of(fields: Str) -> Text { read_parts(fields, guess_shards: false) }
+fn guessed_parts(fields: Str) -> Text { read_parts(fields, guess_shards: true) }
 
 test parts_of {
   `"name": "cook-PS5-linux", "platform": "Ps5"`              => "cook-linux|ps5|"
@@ -70,6 +73,21 @@ test parts_of {
   `"name": "linux/é", "shard": "é"`                          => "*|linux|é"
   `"name": "a-2", "shard": "2", "step": "run 2"`             => "run 2||2"
   `"name": "test-2"`                                         => "test-2||"
+}
+
+test guessed_parts {
+  `"name": "test-02"`                          => "test||02"
+  `"name": "test-3-linux"`                     => "test|linux|3"
+  `"name": "2-test-2"`                         => "2-test||2"
+  `"name": "linux 7"`                          => "*|linux|7"
+  `"name": "build-x86_64"`                     => "build|x86_64|"
+  `"name": "build-os-14", "platform": "os-14"` => "build|os-14|"
+  `"name": "test2"`                            => "test2||"
+  `"name": "testé2"`                           => "testé2||"
+  `"name": "test (3)"`                         => "test (3)||"
+  `"name": "python-3.10"`                      => "python-3||10"
+  `"name": "test-2", "step": "test"`           => "test||"
+  `"name": "test-2", "shard": "de"`            => "test-2||de"
 }
 
 test "a platform, a shard and a step have a name's limits" {

@@ -1,4 +1,4 @@
-// Finds the platform in a job's name, and takes it or a shard out.
+// Finds the platform and the shard in a job's name.
 
 pub const usual: List<Text> = [
   "linux", "ubuntu", "alpine", "macos", "mac", "darwin", "osx", "windows", "win", "win32", "win64",
@@ -22,6 +22,13 @@ pub fn split(name: Str, platforms: [Text]) -> Parts {
   }
 
   Parts { step: or_star(step), platform: if found.is_empty() { none } else { found.join("-") } }
+}
+
+// Returns the whole word of digits that the step ends with.
+pub fn final_number(step: Str) -> Text? {
+  var start = step.size
+  while start > 0 and step[start - 1].is_digit() { start -= 1 }
+  if start == step.size or is_in_word(step, start - 1) { none } else { step[start..] }
 }
 
 // Takes out the last place where the shard is a whole word of the step, in either case.

@@ -9,12 +9,12 @@ import ./tangles
 // the platforms that its two cards share.
 pub data Arrow { from: List<JobId>, to: List<JobId>, pairing: Pairing = :all_to_all }
 
-pub fn Arrow.waits(self) -> List<Wait> { @pairing.waits(@from, @to) }
+pub fn Arrow.waits(self, jobs: [Job]) -> List<Wait> { @pairing.waits(jobs, @from, @to) }
 
 pub fn needed(jobs: [Job], order: Ordering, block: Block) -> List<Arrow> {
   cards = block.cards()
   index = blocks.CardIndex(cards)
-  leftovers = leftover_waits(order, block)
+  leftovers = leftover_waits(jobs, order, block)
   var undrawn = Set.of(leftovers), arrows = List<Arrow>()
   for wait in leftovers {
     if not undrawn.has(wait) { continue }
@@ -24,7 +24,7 @@ pub fn needed(jobs: [Job], order: Ordering, block: Block) -> List<Arrow> {
       cards[index.card_of(wait.from)],
       cards[index.card_of(wait.to)],
     ) {
-      waits = arrow.waits()
+      waits = arrow.waits(jobs)
       if not waits.all(each => undrawn.has(each)) { continue }
       for drawn in waits { undrawn.swap_remove(drawn) }
       arrows.push(arrow)
@@ -36,8 +36,8 @@ pub fn needed(jobs: [Job], order: Ordering, block: Block) -> List<Arrow> {
 }
 
 // No other waits imply an essential one, so the blocks either show it directly or not at all.
-fn leftover_waits(order: Ordering, block: Block) -> List<Wait> {
-  shown = Set.of(block.waits())
+fn leftover_waits(jobs: [Job], order: Ordering, block: Block) -> List<Wait> {
+  shown = Set.of(block.waits(jobs))
   tangles.waits_within(order, BitSet.of(block.jobs())).filter(wait => not shown.has(wait))
 }
 
@@ -49,7 +49,6 @@ fn arrows_for(jobs: [Job], wait: Wait, source: Card, target: Card) -> List<Arrow
     Arrow { from: source, to: [wait.to] },
   ]
 
-  // Both cards are sorted by platform, so the jobs that are kept pair up.
   from = source.filter(id => target.any(other => jobs[other].platform == jobs[id].platform))
   to = target.filter(id => source.any(other => jobs[other].platform == jobs[id].platform))
   if from.size > 1 and jobs[wait.from].platform == jobs[wait.to].platform {

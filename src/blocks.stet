@@ -1,6 +1,6 @@
 // The nested blocks of a diagram, and the waits that they stand for.
 import ./ordering { Wait }
-import ./pipeline { JobId }
+import ./pipeline { Job, JobId }
 
 // A box in the picture, with a status dot for each of its jobs.
 pub type Card = List<JobId> where it.size > 0
@@ -78,35 +78,56 @@ pub fn Block.cards_at(self, side: Side) -> List<Card> {
 // or that each waits for the one on its own platform.
 pub type Pairing = all_to_all | per_platform
 
+pub spec fn same_platform(jobs: [Job], a: Int, b: Int) -> Bool {
+  0 <= a < jobs.size and 0 <= b < jobs.size and jobs[a].platform == jobs[b].platform
+}
+
+// Whether a line makes the job `to` wait for the job `from`, if they're at its two ends.
+pub spec fn paired(jobs: [Job], pairing: Pairing, from: Int, to: Int) -> Bool {
+  match pairing {
+    :all_to_all => true
+    :per_platform => same_platform(jobs, from, to)
+  }
+}
+
+pub fn Pairing.pairs(self, jobs: [Job], from: JobId, to: JobId) -> Bool {
+  claim result == paired(jobs, self, from, to)
+
+  match self {
+    :all_to_all => true
+    :per_platform => jobs[from].platform == jobs[to].platform
+  }
+}
+
 // Whether a line from `sources` to `targets` says that the job `to` waits for the job `from`.
 pub spec fn links(
+  jobs: [Job],
   pairing: Pairing,
   sources: [JobId],
   targets: [JobId],
   from: Int,
   to: Int,
 ) -> Bool {
-  any i in 0..sources.size {
-    any j in 0..targets.size {
-      sources[i] == from and targets[j] == to and (pairing == :all_to_all or i == j)
-    }
-  }
+  any source in sources { source == from }
+    and any target in targets { target == to }
+    and paired(jobs, pairing, from, to)
 }
 
 // Whether a block says that `to` waits for `from`, by putting it in any later stage of a series.
-pub spec fn puts_before(block: Block, pairing: Pairing, from: Int, to: Int) -> Bool {
+pub spec fn puts_before(jobs: [Job], block: Block, pairing: Pairing, from: Int, to: Int) -> Bool {
   match block {
     :card(_) => false
-    :fold(inner) => puts_before(inner, :per_platform, from, to)
-    :parallel(lanes) => any lane in lanes { puts_before(lane, pairing, from, to) }
+    :fold(inner) => puts_before(jobs, inner, :per_platform, from, to)
+    :parallel(lanes) => any lane in lanes { puts_before(jobs, lane, pairing, from, to) }
     :series(stages) => any j in 0..stages.size {
-      puts_before(stages[j], pairing, from, to)
-        or any i in 0..j { links_blocks(pairing, stages[i], stages[j], from, to) }
+      puts_before(jobs, stages[j], pairing, from, to)
+        or any i in 0..j { links_blocks(jobs, pairing, stages[i], stages[j], from, to) }
     }
   }
 }
 
 pub spec fn links_blocks(
+  jobs: [Job],
   pairing: Pairing,
   first: Block,
   second: Block,
@@ -114,44 +135,47 @@ pub spec fn links_blocks(
   to: Int,
 ) -> Bool {
   any source in cards_in(first) {
-    any target in cards_in(second) { links(pairing, source, target, from, to) }
+    any target in cards_in(second) { links(jobs, pairing, source, target, from, to) }
   }
 }
 
-pub fn Pairing.waits(self, sources: [JobId], targets: [JobId]) -> List<Wait> {
-  require self == :all_to_all or sources.size == targets.size
-  claim every wait in result { links(self, sources, targets, wait.from, wait.to) }
-
-  match self {
-    :all_to_all => sources.flat_map(from => targets.map(to => Wait { from, to }))
-    :per_platform => List.filled_by(sources.size, at => Wait { from: sources[at], to: targets[at] })
-  }
-}
-
-// Returns the direct waits that someone who follows the block's lines would see.
-pub fn Block.waits(self) -> List<Wait> {
-  claim every wait in result { puts_before(self, :all_to_all, wait.from, wait.to) }
+pub fn Pairing.waits(self, jobs: [Job], sources: [JobId], targets: [JobId]) -> List<Wait> {
+  claim every wait in result { links(jobs, self, sources, targets, wait.from, wait.to) }
 
   var waits = List<Wait>()
-  @add_waits(:all_to_all, edit waits)
+  for from in sources {
+    for to in targets {
+      if @pairs(jobs, from, to) { waits.push(Wait { from, to }) }
+    }
+  }
+
   waits
 }
 
-fn Block.add_waits(self, pairing: Pairing, edit waits: List<Wait>) {
+// Returns the direct waits that someone who follows the block's lines would see.
+pub fn Block.waits(self, jobs: [Job]) -> List<Wait> {
+  claim every wait in result { puts_before(jobs, self, :all_to_all, wait.from, wait.to) }
+
+  var waits = List<Wait>()
+  @add_waits(jobs, :all_to_all, edit waits)
+  waits
+}
+
+fn Block.add_waits(self, jobs: [Job], pairing: Pairing, edit waits: List<Wait>) {
   claim every wait in waits {
-    (old waits).has(wait) or puts_before(self, pairing, wait.from, wait.to)
+    (old waits).has(wait) or puts_before(jobs, self, pairing, wait.from, wait.to)
   }
 
   match self {
     :card(_) => {}
-    :fold(inner) => inner.add_waits(:per_platform, edit waits)
-    :parallel(lanes) => for lane in lanes { lane.add_waits(pairing, edit waits) }
+    :fold(inner) => inner.add_waits(jobs, :per_platform, edit waits)
+    :parallel(lanes) => for lane in lanes { lane.add_waits(jobs, pairing, edit waits) }
     :series(stages) => for at, stage in stages {
-      stage.add_waits(pairing, edit waits)
+      stage.add_waits(jobs, pairing, edit waits)
       if at == 0 { continue }
       targets = stage.cards_at(:start)
       for source in stages[at - 1].cards_at(:finish) {
-        for target in targets { waits.append(pairing.waits(source, target)) }
+        for target in targets { waits.append(pairing.waits(jobs, source, target)) }
       }
     }
   }

@@ -52,31 +52,31 @@ pub fn has_one_dot_each(cards: [Card], job_count: Size) -> Bool {
 }
 
 // Whether every wait that the block shows is a real one.
-spec fn invents_nothing(needs: [List<JobId>], block: Block, pairing: Pairing) -> Bool {
+spec fn invents_nothing(jobs: [Job], needs: [List<JobId>], block: Block, pairing: Pairing) -> Bool {
   every from: Int, to: Int {
-    if blocks.puts_before(block, pairing, from, to) { waits_for(needs, to, from) }
+    if blocks.puts_before(jobs, block, pairing, from, to) { waits_for(needs, to, from) }
   }
 }
 
 // This tries each pair of jobs, so that it doesn't rely on `Block.waits` to list them all.
-pub fn is_real_block(order: Ordering, block: Block, pairing: Pairing) -> Bool {
-  claim if result { invents_nothing(order.needs, block, pairing) }
+pub fn is_real_block(jobs: [Job], order: Ordering, block: Block, pairing: Pairing) -> Bool {
+  claim if result { invents_nothing(jobs, order.needs, block, pairing) }
 
   match block {
     :card(_) => true
-    :fold(inner) => is_real_block(order, inner, :per_platform)
-    :parallel(lanes) => lanes.all(lane => is_real_block(order, lane, pairing))
-    :series(stages) => stages.all(stage => is_real_block(order, stage, pairing))
-      and are_in_order(order, stages, pairing)
+    :fold(inner) => is_real_block(jobs, order, inner, :per_platform)
+    :parallel(lanes) => lanes.all(lane => is_real_block(jobs, order, lane, pairing))
+    :series(stages) => stages.all(stage => is_real_block(jobs, order, stage, pairing))
+      and are_in_order(jobs, order, stages, pairing)
   }
 }
 
-fn are_in_order(order: Ordering, stages: [Block], pairing: Pairing) -> Bool {
+fn are_in_order(jobs: [Job], order: Ordering, stages: [Block], pairing: Pairing) -> Bool {
   claim if result {
     every j in 0..stages.size {
       every i in 0..j {
         every from: Int, to: Int {
-          if blocks.links_blocks(pairing, stages[i], stages[j], from, to) {
+          if blocks.links_blocks(jobs, pairing, stages[i], stages[j], from, to) {
             waits_for(order.needs, to, from)
           }
         }
@@ -87,23 +87,31 @@ fn are_in_order(order: Ordering, stages: [Block], pairing: Pairing) -> Bool {
   cards = stages.map(stage => stage.cards())
   every j in 0..cards.size {
     every i in 0..j {
-      cards[i].all(source => cards[j].all(target => is_real_line(order, pairing, source, target)))
+      cards[i].all(
+        source => cards[j].all(target => is_real_line(jobs, order, pairing, source, target))
+      )
     }
   }
 }
 
-pub fn is_real_line(order: Ordering, pairing: Pairing, sources: [JobId], targets: [JobId]) -> Bool {
+pub fn is_real_line(
+  jobs: [Job],
+  order: Ordering,
+  pairing: Pairing,
+  sources: [JobId],
+  targets: [JobId],
+) -> Bool {
   claim if result {
     every from: Int, to: Int {
-      if blocks.links(pairing, sources, targets, from, to) { waits_for(order.needs, to, from) }
+      if blocks.links(jobs, pairing, sources, targets, from, to) {
+        waits_for(order.needs, to, from)
+      }
     }
   }
 
-  every i, from in sources {
-    every j, to in targets {
-      (pairing == :per_platform and i != j) or order.is_before(from, to)
-    }
-  }
+  sources.all(from => {
+    targets.all(to => order.is_before(from, to) or not pairing.pairs(jobs, from, to))
+  })
 }
 
 // Whether a card's jobs are one step, on two or more different platforms.
@@ -219,7 +227,7 @@ fn does_fit(jobs: [Job], arrow: Arrow, source: Card, target: Card) -> Bool {
     :per_platform => arrow.from.size == arrow.to.size
       and is_shared_part(jobs, arrow.from, source, target)
       and is_shared_part(jobs, arrow.to, target, source)
-      and arrow.waits().all(wait => jobs[wait.from].platform == jobs[wait.to].platform)
+      and every at, id in arrow.from { jobs[id].platform == jobs[arrow.to[at]].platform }
   }
 }
 

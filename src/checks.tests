@@ -23,14 +23,14 @@ test "a series is real if each job waits for all earlier stages, or in a fold fo
   release = sketch("a.x a.y b.x<a.x b.y<a.y c<b.x,b.y")
   order = Ordering(release)
   (a, b, c) = (loose(release, "a.x+a.y"), loose(release, "b.x+b.y"), loose(release, "c"))
-  expect is_real_block(order, :series([:fold(:series([a, b])), c]), :all_to_all)
+  expect is_real_block(release.jobs, order, :series([:fold(:series([a, b])), c]), :all_to_all)
 
   invented = each(
     Block.series([a, b, c]),
     Block.parallel([:series([:fold(:series([b, a])), c])]),
     Block.series([c, :parallel([]), a]),
   )
-  expect not is_real_block(order, invented, :all_to_all)
+  expect not is_real_block(release.jobs, order, invented, :all_to_all)
 }
 
 fn may_fold(text: Str, cards: Str) -> Bool {

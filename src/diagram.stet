@@ -6,23 +6,24 @@ import ./checks
 import ./folding
 import ./nesting
 import ./ordering { Ordering }
-import ./pipeline { JobId, Pipeline }
+import ./pipeline { Job, JobId, Pipeline }
 
 pub type Diagram { pub readonly root: Block, pub readonly arrows: List<Arrow> }
 
 // Whether the blocks or one of the arrows say that the job `to` waits for the job `from`.
-spec fn shows(diagram: Diagram, from: Int, to: Int) -> Bool {
-  blocks.puts_before(diagram.root, :all_to_all, from, to)
-    or any arrow in diagram.arrows { blocks.links(arrow.pairing, arrow.from, arrow.to, from, to) }
+spec fn shows(jobs: [Job], diagram: Diagram, from: Int, to: Int) -> Bool {
+  blocks.puts_before(jobs, diagram.root, :all_to_all, from, to) or any arrow in diagram.arrows {
+    blocks.links(jobs, arrow.pairing, arrow.from, arrow.to, from, to)
+  }
 }
 
 pub fn Diagram.new(pipeline: Pipeline) -> Diagram {
   // The blocks and arrows imply every wait of the pipeline, and no other.
-  claim ordering.same_ordering(result.shown_needs(pipeline.jobs.size), pipeline.needs())
+  claim ordering.same_ordering(result.shown_needs(pipeline.jobs), pipeline.needs())
 
   // Wherever a reader sees a job after another, however many stages later, it really waits for it.
   claim every from: Int, to: Int {
-    if shows(result, from, to) { ordering.waits_for(pipeline.needs(), to, from) }
+    if shows(pipeline.jobs, result, from, to) { ordering.waits_for(pipeline.needs(), to, from) }
   }
 
   // Every job has one status dot.
@@ -44,21 +45,23 @@ pub fn Diagram.new(pipeline: Pipeline) -> Diagram {
 fn Diagram.is_true_to(self, pipeline: Pipeline) -> Bool {
   order = Ordering(pipeline)
   checks.has_one_dot_each(@root.cards(), pipeline.jobs.size)
-    and ordering.is_same_ordering(@shown_needs(pipeline.jobs.size), pipeline.needs())
-    and checks.is_real_block(order, @root, :all_to_all)
-    and @arrows.all(arrow => checks.is_real_line(order, arrow.pairing, arrow.from, arrow.to))
+    and ordering.is_same_ordering(@shown_needs(pipeline.jobs), pipeline.needs())
+    and checks.is_real_block(pipeline.jobs, order, @root, :all_to_all)
+    and @arrows.all(
+      arrow => checks.is_real_line(pipeline.jobs, order, arrow.pairing, arrow.from, arrow.to)
+    )
     and checks.has_matching_folds(pipeline.jobs, order, @root)
     and checks.are_drawable(pipeline.jobs, @root.cards(), @arrows)
 }
 
 // Returns, for each job, the jobs that a line or an arrow leads to it from.
-fn Diagram.shown_needs(self, job_count: Size) -> List<List<JobId>> {
+fn Diagram.shown_needs(self, jobs: [Job]) -> List<List<JobId>> {
   claim every to, direct in result {
-    every from in direct { shows(self, from, to) }
+    every from in direct { shows(jobs, self, from, to) }
   }
 
-  var needs = List.filled(job_count, List<JobId>())
-  for wait in @root.waits() + @arrows.flat_map(arrow => arrow.waits()) {
+  var needs = List.filled(jobs.size, List<JobId>())
+  for wait in @root.waits(jobs) + @arrows.flat_map(arrow => arrow.waits(jobs)) {
     needs[wait.to].push(wait.from)
   }
 

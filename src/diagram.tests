@@ -28,16 +28,16 @@ fn has_n_shape(before: [List<Bool>]) -> Bool {
 fn expect_exact(release: Pipeline, diagram: Diagram) {
   count = release.jobs.size
   before = all_orderings(release.needs())
-  expect all_orderings(diagram.shown_needs(count)) == before
+  expect all_orderings(diagram.shown_needs(release.jobs)) == before
   expect diagram.root.jobs().sorted() == List.filled_by(count, job => job)
   for at in 0..diagram.arrows.size {
     fewer = Diagram { ..diagram, arrows: diagram.arrows[..at] + diagram.arrows[at + 1..] }
-    expect all_orderings(fewer.shown_needs(count)) != before
+    expect all_orderings(fewer.shown_needs(release.jobs)) != before
   }
 
   // An arrow can stand for many waits, and not even one of those may be implied by the rest.
-  shown = diagram.shown_needs(count)
-  for wait in diagram.arrows.flat_map(arrow => arrow.waits()) {
+  shown = diagram.shown_needs(release.jobs)
+  for wait in diagram.arrows.flat_map(arrow => arrow.waits(release.jobs)) {
     expect shown[wait.to].count(need => need == wait.from or before[wait.from][need]) == 1
   }
 

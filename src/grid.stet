@@ -2,17 +2,17 @@
 import graph
 import ./blocks { Block, Card, CardIndex }
 import ./diagram { Diagram }
-import ./pipeline
+import ./pipeline { Job }
 
 pub data Cell { row: Size, column: Size }
 
 // `cells` has an item for each card.
 pub data Grid { cards: List<Card>, index: CardIndex, cells: List<Cell>, rows: Size, columns: Size }
 
-pub fn Grid.new(diagram: Diagram) -> Grid {
+pub fn Grid.new(jobs: [Job], diagram: Diagram) -> Grid {
   cards = diagram.root.cards()
   index = CardIndex(cards)
-  columns = card_columns(diagram, index, cards.size)
+  columns = card_columns(jobs, diagram, index, cards.size)
   var rows = List<Size>()
   row_count = add_rows(diagram.root, 0, edit rows)
   Grid {
@@ -42,9 +42,11 @@ fn add_rows(block: Block, top: Size, edit rows: List<Size>) -> Size {
 
 // Puts each card to the right of all that it waits for. Folding can close a loop of cards, as when
 // one platform's build waits for another's test, and the arrows on a loop may point back.
-fn card_columns(diagram: Diagram, index: CardIndex, card_count: Size) -> List<Int> {
+fn card_columns(jobs: [Job], diagram: Diagram, index: CardIndex, card_count: Size) -> List<Int> {
   var needs = List.filled(card_count, List<Int>())
-  for wait in diagram.root.waits() { needs[index.card_of(wait.to)].push(index.card_of(wait.from)) }
+  for wait in diagram.root.waits(jobs) {
+    needs[index.card_of(wait.to)].push(index.card_of(wait.from))
+  }
 
   links = diagram.arrows.map(arrow => (index.card_of(arrow.from[0]), index.card_of(arrow.to[0])))
   var with_arrows = copy needs

@@ -2,7 +2,7 @@ import ./samples { random_release, sketch }
 
 fn placed(text: Str) -> Text {
   release = sketch(text)
-  grid = Grid(Diagram(release))
+  grid = Grid(release.jobs, Diagram(release))
   grid.cards
     .map(card => {
       "{release.jobs[card[0]].step}@{grid.cell(card).row},{grid.cell(card).column}"
@@ -22,7 +22,8 @@ test "an extra arrow moves its target to the right, unless it closes a loop" {
 }
 
 test "no two cards share a cell" (seed: u32) {
-  grid = Grid(Diagram(random_release(seed)))
+  release = random_release(seed)
+  grid = Grid(release.jobs, Diagram(release))
   expect Set.of(grid.cells).size == grid.cards.size
   expect grid.cells.all(cell => cell.row < grid.rows and cell.column < grid.columns)
 }

@@ -48,7 +48,7 @@ pub fn text_width(text: Str, font_size: Int) -> Int {
 }
 
 pub fn Layout.new(jobs: [Job], diagram: Diagram) -> Layout {
-  grid = Grid(diagram)
+  grid = Grid(jobs, diagram)
   routes = Routes(diagram, grid)
   var widths = List.filled(grid.columns, 0), heights = List.filled(grid.rows, 0)
   for at, cell in grid.cells {

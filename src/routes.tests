@@ -1,8 +1,9 @@
 import ./samples { sketch }
 
 fn routes_of(text: Str) -> Routes {
-  drawn = Diagram(sketch(text))
-  Routes(drawn, Grid(drawn))
+  release = sketch(text)
+  drawn = Diagram(release)
+  Routes(drawn, Grid(release.jobs, drawn))
 }
 
 test "an arrow within a row stays in the channel below it, from dot to dot" {

@@ -2,14 +2,20 @@
 import ./ordering { Wait }
 import ./pipeline { Job, JobId }
 
-// A box in the picture, with a status dot for each of its jobs.
+// A box in the picture, with a status dot for each of its jobs. They go by platform and then by
+// shard. One platform's jobs are a batch, which outside a shard fold is a single job.
 pub type Card = List<JobId> where it.size > 0
 
 pub type Block =
   | card(Card)
   | series(stages: List<Block>)  // Each stage waits for all of the one before it.
   | parallel(lanes: List<Block>)  // No lane waits for another.
-  | fold(Block)  // Chains side by side. The nth job of each card is in the nth chain.
+  | fold(Block)  // Chains side by side, one on each platform.
+  | shard_fold(Block)  // Chains side by side, one in each shard. It may be inside a platform fold.
+
+pub fn batches(jobs: [Job], card: [JobId]) -> List<List<JobId>> {
+  card.chunks_by(id => jobs[id].platform).map(batch => copy batch)
+}
 
 // Joins blocks one after another, with no needless nesting.
 pub fn in_series(stages: [Block]) -> Block {
@@ -35,7 +41,7 @@ pub spec fn cards_in(block: Block) -> [Card] {
   match block {
     :card(jobs) => [jobs]
     :series(parts) | :parallel(parts) => parts.flat_map(part => cards_in(part))
-    :fold(inner) => cards_in(inner)
+    :fold(inner) | :shard_fold(inner) => cards_in(inner)
   }
 }
 
@@ -46,7 +52,7 @@ pub fn Block.cards(self) -> List<Card> {
   match self {
     :card(jobs) => [jobs]
     :series(parts) | :parallel(parts) => parts.flat_map(part => part.cards())
-    :fold(inner) => inner.cards()
+    :fold(inner) | :shard_fold(inner) => inner.cards()
   }
 }
 
@@ -54,7 +60,7 @@ pub fn Block.jobs(self) -> List<JobId> { @cards().flat_map(card => card) }
 
 pub fn Block.folds(self) -> List<Block> {
   match self {
-    :card(_) => []
+    :card(_) | :shard_fold(_) => []
     :fold(_) => [self]
     :series(parts) | :parallel(parts) => parts.flat_map(part => part.folds())
   }
@@ -70,16 +76,20 @@ pub fn Block.cards_at(self, side: Side) -> List<Card> {
     :card(jobs) => [jobs]
     :series(stages) => stages[if side == :start { 0 } else { stages.size - 1 }].cards_at(side)
     :parallel(lanes) => lanes.flat_map(lane => lane.cards_at(side))
-    :fold(inner) => inner.cards_at(side)
+    :fold(inner) | :shard_fold(inner) => inner.cards_at(side)
   }
 }
 
 // What a line between two cards means: that all the jobs of one wait for all those of the other,
-// or that each waits for the one on its own platform.
-pub type Pairing = all_to_all | per_platform
+// or just for those on their own platform, or just for the one that's in their own shard too.
+pub type Pairing = all_to_all | per_platform | per_shard
 
 pub spec fn same_platform(jobs: [Job], a: Int, b: Int) -> Bool {
   0 <= a < jobs.size and 0 <= b < jobs.size and jobs[a].platform == jobs[b].platform
+}
+
+pub spec fn same_shard(jobs: [Job], a: Int, b: Int) -> Bool {
+  0 <= a < jobs.size and 0 <= b < jobs.size and jobs[a].shard == jobs[b].shard
 }
 
 // Whether a line makes the job `to` wait for the job `from`, if they're at its two ends.
@@ -87,6 +97,7 @@ pub spec fn paired(jobs: [Job], pairing: Pairing, from: Int, to: Int) -> Bool {
   match pairing {
     :all_to_all => true
     :per_platform => same_platform(jobs, from, to)
+    :per_shard => same_platform(jobs, from, to) and same_shard(jobs, from, to)
   }
 }
 
@@ -96,6 +107,7 @@ pub fn Pairing.pairs(self, jobs: [Job], from: JobId, to: JobId) -> Bool {
   match self {
     :all_to_all => true
     :per_platform => jobs[from].platform == jobs[to].platform
+    :per_shard => jobs[from].shard == jobs[to].shard and jobs[from].platform == jobs[to].platform
   }
 }
 
@@ -118,6 +130,7 @@ pub spec fn puts_before(jobs: [Job], block: Block, pairing: Pairing, from: Int, 
   match block {
     :card(_) => false
     :fold(inner) => puts_before(jobs, inner, :per_platform, from, to)
+    :shard_fold(inner) => puts_before(jobs, inner, :per_shard, from, to)
     :parallel(lanes) => any lane in lanes { puts_before(jobs, lane, pairing, from, to) }
     :series(stages) => any j in 0..stages.size {
       puts_before(jobs, stages[j], pairing, from, to)
@@ -169,6 +182,7 @@ fn Block.add_waits(self, jobs: [Job], pairing: Pairing, edit waits: List<Wait>) 
   match self {
     :card(_) => {}
     :fold(inner) => inner.add_waits(jobs, :per_platform, edit waits)
+    :shard_fold(inner) => inner.add_waits(jobs, :per_shard, edit waits)
     :parallel(lanes) => for lane in lanes { lane.add_waits(jobs, pairing, edit waits) }
     :series(stages) => for at, stage in stages {
       stage.add_waits(jobs, pairing, edit waits)

@@ -65,6 +65,7 @@ pub fn is_real_block(jobs: [Job], order: Ordering, block: Block, pairing: Pairin
   match block {
     :card(_) => true
     :fold(inner) => is_real_block(jobs, order, inner, :per_platform)
+    :shard_fold(inner) => is_real_block(jobs, order, inner, :per_shard)
     :parallel(lanes) => lanes.all(lane => is_real_block(jobs, order, lane, pairing))
     :series(stages) => stages.all(stage => is_real_block(jobs, order, stage, pairing))
       and are_in_order(jobs, order, stages, pairing)
@@ -142,6 +143,7 @@ spec fn lined_up(jobs: [Job], needs: [List<JobId>], a: [JobId], b: [JobId]) -> B
 pub spec fn matching_folds(jobs: [Job], needs: [List<JobId>], block: Block) -> Bool {
   match block {
     :card(card) => card.size == 1
+    :shard_fold(_) => false
     :series(parts) | :parallel(parts) => every part in parts { matching_folds(jobs, needs, part) }
     :fold(inner) => every a in blocks.cards_in(inner) {
       one_step(jobs, a) and every b in blocks.cards_in(inner) { lined_up(jobs, needs, a, b) }
@@ -154,6 +156,7 @@ pub fn has_matching_folds(jobs: [Job], order: Ordering, block: Block) -> Bool {
 
   match block {
     :card(card) => card.size == 1
+    :shard_fold(_) => false
     :series(parts) | :parallel(parts) => parts.all(part => has_matching_folds(jobs, order, part))
     :fold(inner) => {
       cards = inner.cards()
@@ -193,6 +196,7 @@ spec fn shared_part(jobs: [Job], end: [JobId], card: [JobId], other: [JobId]) ->
 // a whole card, and a dashed one stands for a wait within each platform that the cards share.
 spec fn fits(jobs: [Job], arrow: Arrow, source: Card, target: Card) -> Bool {
   match arrow.pairing {
+    :per_shard => false
     :all_to_all => (arrow.from == source or (arrow.from.size == 1 and source.has(arrow.from[0])))
       and (arrow.to == target or (arrow.to.size == 1 and target.has(arrow.to[0])))
     :per_platform => arrow.from.size == arrow.to.size
@@ -223,6 +227,7 @@ fn does_fit(jobs: [Job], arrow: Arrow, source: Card, target: Card) -> Bool {
   claim result == fits(jobs, arrow, source, target)
 
   match arrow.pairing {
+    :per_shard => false
     :all_to_all => is_dot_or_card(arrow.from, source) and is_dot_or_card(arrow.to, target)
     :per_platform => arrow.from.size == arrow.to.size
       and is_shared_part(jobs, arrow.from, source, target)

@@ -1,11 +1,6 @@
 import ./blocks { Pairing }
 import ./pipeline { Pipeline }
-import ./samples { id_of, sketch }
-
-// Reads jobs that are written as a.x+a.y.
-fn ids(release: Pipeline, names: Str) -> List<JobId> {
-  names.split('+').map(name => id_of(release, name))
-}
+import ./samples { ids, sketch }
 
 // Puts these cards side by side, so that the blocks say nothing of their order.
 fn loose(release: Pipeline, cards: Str) -> Block {

@@ -57,13 +57,14 @@ fn widen(block: Block, chains: [Chain]) -> Block {
     }
     :series(stages) => :series(stages.map(stage => widen(stage, chains)))
     :parallel(lanes) => :parallel(lanes.map(lane => widen(lane, chains)))
+    :shard_fold(inner) => :shard_fold(widen(inner, chains))
     :fold(_) => panic("a chain has one platform, so it holds no fold")
   }
 }
 
 pub fn fold(jobs: [Job], order: Ordering, block: Block) -> Block {
   match block {
-    :card(_) | :fold(_) => block
+    :card(_) | :fold(_) | :shard_fold(_) => block
     :series(stages) => blocks.in_series(stages.map(stage => fold(jobs, order, stage)))
     :parallel(lanes) => {
       var rows = List<Row>(), others = List<Block>()

@@ -33,6 +33,10 @@ pub fn of(jobs: [Job], card: Card) -> Label {
 
 fn folded_title(jobs: [Job], card: Card) -> Text {
   first = jobs[card[0]]
+  if first.platform is some(platform) and card.all(id => jobs[id].platform == first.platform) {
+    return "{first.step} [{platform}]"
+  }
+
   if first.shard is some(shard) and card.all(id => jobs[id].shard == first.shard) {
     return "{first.step} [{shard}]"
   }
@@ -40,11 +44,20 @@ fn folded_title(jobs: [Job], card: Card) -> Text {
   first.step
 }
 
-// Returns the platform of each dot on a folded card.
+// Returns the platform of each batch on a card in a platform fold.
 pub fn platforms(jobs: [Job], card: Card) -> List<Text> {
-  card.map(id => jobs[id].platform else panic("only jobs with a platform are folded"))
+  blocks.batches(jobs, card).map(batch => {
+    jobs[batch[0]].platform else panic("only jobs with a platform fold by platform")
+  })
 }
 
+// Returns the shards that each batch has, on a card in a shard fold.
+pub fn shards(jobs: [Job], card: Card) -> List<Text> {
+  batch = blocks.batches(jobs, card)[0]
+  batch.map(id => jobs[id].shard else panic("only jobs with a shard fold by shard"))
+}
+
+const batch_note = "(batch of"
 const per_platform_note = "(each on its own platform)"
 
 pub fn describe(jobs: [Job], arrow: Arrow) -> Text {
@@ -52,12 +65,19 @@ pub fn describe(jobs: [Job], arrow: Arrow) -> Text {
   "{names(jobs, arrow.from)} → {names(jobs, arrow.to)}{note}"
 }
 
-fn names(jobs: [Job], ids: [JobId]) -> Text { list(ids.map(id => jobs[id].name)) }
+fn names(jobs: [Job], ids: [JobId]) -> Text {
+  named = blocks.batches(jobs, ids).map(batch => {
+    first = listed(jobs[batch[0]].name)
+    if batch.size == 1 { first } else { "{first} {batch_note} {batch.size})" }
+  })
+
+  named.join(", ")
+}
 
 pub fn list(items: [Text]) -> Text { items.map(item => listed(item)).join(", ") }
 
 // Quotes a name that could be taken for the punctuation around it, and so for other names.
 fn listed(name: Str) -> Text {
-  is_ambiguous = [",", "→", `"`, per_platform_note].any(mark => name.contains(mark))
+  is_ambiguous = [",", "→", `"`, batch_note, per_platform_note].any(mark => name.contains(mark))
   if is_ambiguous { json.quote(name) } else { name }
 }

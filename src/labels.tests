@@ -1,7 +1,8 @@
 import ./blocks { Pairing }
+import ./samples { sketch }
 
 fn jobs_named(all: [Str]) -> List<Job> {
-  all.map(name => Job { name, step: name, platform: none, status: :passed, needs: [] })
+  all.map(name => Job { name, step: name, platform: name, status: :passed, needs: [] })
 }
 
 test "a name with a comma is quoted, so that it doesn't read as two jobs" {
@@ -22,9 +23,33 @@ test "no two arrows are described alike, whatever punctuation their names have" 
   var seen = Set<Text>()
   for from in ends {
     for to in ends {
-      for pairing in Pairing.all { seen.add(describe(jobs, Arrow { from, to, pairing })) }
+      for pairing in [Pairing.all_to_all, :per_platform] {
+        seen.add(describe(jobs, Arrow { from, to, pairing }))
+      }
     }
   }
 
-  expect seen.size == ends.size * ends.size * Pairing.all.size
+  expect seen.size == ends.size * ends.size * 2
+}
+
+test "a batch is its first job and its size, and a name that looks like that is quoted" {
+  jobs = sketch("a.x:10 a.x:9 a.y:9 a.y:10 b,c:1 b,c:2").jobs
+  expect describe(jobs, Arrow { from: [0, 1, 2, 3], to: [4, 5] })
+    == `a.x:9 (batch of 2), a.y:9 (batch of 2) → "b,c:1" (batch of 2)`
+  expect describe(jobs_named(["a (batch of 2)", "b"]), Arrow { from: [0], to: [1] })
+    == `"a (batch of 2)" → b`
+}
+
+fn title_of(names: Str) -> Text {
+  release = sketch(names.replace("+", " "))
+  of(release.jobs, samples.ids(release, names)).title
+}
+
+test title_of {
+  "a.x:1"                   => "a.x:1"
+  "a.x+a.y"                 => "a"
+  "a:1+a:2"                 => "a"
+  "a.x:1+a.x:2"             => "a [x]"
+  "a.x:1+a.y:1"             => "a [1]"
+  "a.x:1+a.x:2+a.y:1+a.y:2" => "a"
 }

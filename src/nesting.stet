@@ -62,7 +62,7 @@ fn best_strategy(jobs: [Job], order: Ordering, tangle: BitSet) -> Strategy {
 fn ordered_pairs(block: Block) -> Int {
   match block {
     :card(_) => 0
-    :fold(inner) => ordered_pairs(inner)
+    :fold(inner) | :shard_fold(inner) => ordered_pairs(inner)
     :parallel(lanes) => lanes.sum(lane => ordered_pairs(lane))
     :series(stages) => {
       var pairs = 0, cards_before = 0

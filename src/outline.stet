@@ -27,12 +27,15 @@ fn block_lines(jobs: [Job], block: Block) -> List<Text> {
     :card(card) => [card_line(jobs, card)]
     :series(stages) => branch(jobs, "in order", stages)
     :parallel(lanes) => branch(jobs, "side by side", lanes)
-    :fold(inner) => {
-      title = "on each of {labels.list(labels.platforms(jobs, inner.cards()[0]))}"
-      if inner is :series(stages) { return branch(jobs, "{title}, in order", stages) }
-      branch(jobs, title, [inner])
-    }
+    :fold(inner) => fold_lines(jobs, "on", labels.platforms(jobs, inner.cards()[0]), inner)
+    :shard_fold(inner) => fold_lines(jobs, "for", labels.shards(jobs, inner.cards()[0]), inner)
   }
+}
+
+fn fold_lines(jobs: [Job], preposition: Str, variants: [Text], inner: Block) -> List<Text> {
+  title = "{preposition} each of {labels.list(variants)}"
+  if inner is :series(stages) { return branch(jobs, "{title}, in order", stages) }
+  branch(jobs, title, [inner])
 }
 
 fn branch(jobs: [Job], title: Str, parts: [Block]) -> List<Text> {
@@ -49,6 +52,8 @@ fn branch(jobs: [Job], title: Str, parts: [Block]) -> List<Text> {
 
 fn card_line(jobs: [Job], card: Card) -> Text {
   label = labels.of(jobs, card)
-  line = "{label.dots.map(status => status.symbol).join("")} {label.title}"
+  batch_size = blocks.batches(jobs, card)[0].size
+  batches = label.dots.chunks(batch_size).map(dots => dots.map(status => status.symbol).join(""))
+  line = "{batches.join(if batch_size > 1 { "|" } else { "" })} {label.title}"
   if label.failures.is_empty() { line } else { "{line}  FAILED: {labels.list(label.failures)}" }
 }

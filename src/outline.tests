@@ -35,6 +35,12 @@ test "a platform fold of one shard has that shard in its title" {
   expect outline_of(sketch("a.x:2 a.y:2")).ends_with("on each of x, y\n└─ ✓✓ a [2]\n")
 }
 
+test "a shard fold sits inside a platform fold, with a bar between its batches" {
+  release = sketch("a.x:1 a.x:2! a.y:1! a.y:2")
+  expect block_lines(release.jobs, :fold(:shard_fold(:card([0, 1, 2, 3]))))
+    == ["on each of x, y", "└─ for each of 1, 2", "   └─ ✓✗|✗✓ a  FAILED: a.x:2, a.y:1"]
+}
+
 // Returns the outline of one step that failed on each of these platforms, without its heading.
 fn failed_on(platforms: [Str]) -> List<Text> {
   jobs = platforms.map(on => Entry { name: "test {on}", status: :failed })

@@ -23,6 +23,11 @@ pub fn id_of(release: Pipeline, name: Str) -> Size {
   release.jobs.find_where(job => job.name == name) else panic("no job has that name")
 }
 
+// Reads jobs that are written as a.x+a.y.
+pub fn ids(release: Pipeline, names: Str) -> List<Size> {
+  names.split('+').map(name => id_of(release, name))
+}
+
 // A slow model: `result[a][b]` says whether job a has to finish before job b starts.
 pub fn all_orderings(needs: [List<Size>]) -> List<List<Bool>> {
   count = needs.size
@@ -38,11 +43,13 @@ pub fn all_orderings(needs: [List<Size>]) -> List<List<Bool>> {
   before
 }
 
-// Writes a series as a b, a parallel block as (a | b), and a fold as [a.x+a.y].
+// Writes a series as a b, a parallel block as (a | b), a platform fold as [a.x+a.y], and a shard
+// fold as <a:1+a:2>.
 pub fn formula(release: Pipeline, block: Block) -> Text {
   match block {
     :card(jobs) => jobs.map(job => release.jobs[job].name).join("+")
     :fold(inner) => "[{formula(release, inner)}]"
+    :shard_fold(inner) => "<{formula(release, inner)}>"
     :series(stages) => stages.map(stage => formula(release, stage)).join(" ")
     :parallel(lanes) => "({lanes.map(lane => formula(release, lane)).join(" | ")})"
   }

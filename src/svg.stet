@@ -27,6 +27,7 @@ const frame_meaning = "each platform runs this part on its own"
 table meaning(pairing: Pairing) -> Str {
   :all_to_all   => "extra wait, on the dot or whole card it touches"
   :per_platform => "extra wait, within each platform"
+  :per_shard    => panic("no arrow goes shard by shard")
 }
 
 pub fn render(pipeline: Pipeline, diagram: Diagram) -> Text {

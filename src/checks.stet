@@ -2,7 +2,7 @@
 // about the pipeline's own jobs and waits, and use none of the code that makes the diagram.
 import bitset { BitSet }
 import ./arrows { Arrow }
-import ./blocks { Block, Card, CardIndex, Pairing }
+import ./blocks { Block, Card, CardIndex, Pairing, same_platform, same_shard }
 import ./ordering { Ordering, waits_for }
 import ./pipeline { Job, JobId }
 
@@ -115,52 +115,25 @@ pub fn is_real_line(
   })
 }
 
-// Whether a card's jobs are one step, on two or more different platforms.
-spec fn one_step(jobs: [Job], card: [JobId]) -> Bool {
-  card.size > 1
-    and every id in card { id < jobs.size and jobs[id].platform is not none }
-    and every i in 0..card.size {
-      every j in 0..i {
-        jobs[card[i]].step == jobs[card[j]].step
-          and jobs[card[i]].platform != jobs[card[j]].platform
-      }
-    }
+spec fn batch_size(jobs: [Job], card: Card) -> Int {
+  1 + card[1..].count(id => same_platform(jobs, id, card[0]))
 }
 
-// Whether two cards have the same platforms in the same places, and one waits for the other either
-// on all of those or on none.
-spec fn lined_up(jobs: [Job], needs: [List<JobId>], a: [JobId], b: [JobId]) -> Bool {
-  a.size == b.size and every i in 0..a.size {
-    a[i] < jobs.size
-      and b[i] < jobs.size
-      and jobs[a[i]].platform == jobs[b[i]].platform
-      and waits_for(needs, a[i], b[i]) == waits_for(needs, a[0], b[0])
-  }
+fn count_batch(jobs: [Job], card: Card) -> Int {
+  claim result == batch_size(jobs, card)
+
+  1 + card[1..].count(id => jobs[id].platform == jobs[card[0]].platform)
 }
 
-// Whether jobs share a card only inside a fold, and each fold's chains have the same steps in the
-// same order, on different platforms.
-pub spec fn matching_folds(jobs: [Job], needs: [List<JobId>], block: Block) -> Bool {
-  match block {
-    :card(card) => card.size == 1
-    :shard_fold(_) => false
-    :series(parts) | :parallel(parts) => every part in parts { matching_folds(jobs, needs, part) }
-    :fold(inner) => every a in blocks.cards_in(inner) {
-      one_step(jobs, a) and every b in blocks.cards_in(inner) { lined_up(jobs, needs, a, b) }
-    }
-  }
-}
-
-pub fn has_matching_folds(jobs: [Job], order: Ordering, block: Block) -> Bool {
-  claim result == matching_folds(jobs, order.needs, block)
-
-  match block {
-    :card(card) => card.size == 1
-    :shard_fold(_) => false
-    :series(parts) | :parallel(parts) => parts.all(part => has_matching_folds(jobs, order, part))
-    :fold(inner) => {
-      cards = inner.cards()
-      cards.all(a => is_one_step(jobs, a) and cards.all(b => is_lined_up(jobs, order, a, b)))
+// Whether a card's jobs are one step, in batches that have the same shards in the same places. No
+// two batches have the same platform, and no batch has a shard twice.
+spec fn one_step(jobs: [Job], card: Card) -> Bool {
+  size = batch_size(jobs, card)
+  card.size % size == 0 and every id in card { id < jobs.size } and every i in 0..card.size {
+    every j in 0..i {
+      jobs[card[i]].step == jobs[card[j]].step
+        and same_platform(jobs, card[i], card[j]) == (i / size == j / size)
+        and same_shard(jobs, card[i], card[j]) == (i % size == j % size)
     }
   }
 }
@@ -168,20 +141,208 @@ pub fn has_matching_folds(jobs: [Job], order: Ordering, block: Block) -> Bool {
 fn is_one_step(jobs: [Job], card: Card) -> Bool {
   claim result == one_step(jobs, card)
 
-  for at, id in card {
-    if jobs[id].platform is none or jobs[id].step != jobs[card[0]].step { return false }
-    if any j in 0..at { jobs[card[j]].platform == jobs[id].platform } { return false }
-  }
-
-  card.size > 1
+  size = count_batch(jobs, card)
+  card.size % size == 0
+    and card.all(id => id < jobs.size and jobs[id].step == jobs[card[0]].step)
+    and every i in 0..card.size {
+      every j in 0..i {
+        (jobs[card[i]].platform == jobs[card[j]].platform) == (i / size == j / size)
+          and (jobs[card[i]].shard == jobs[card[j]].shard) == (i % size == j % size)
+      }
+    }
 }
 
-fn is_lined_up(jobs: [Job], order: Ordering, a: Card, b: Card) -> Bool {
-  claim result == lined_up(jobs, order.needs, a, b)
+// Whether two cards, whose batches have these sizes, have the same platforms in the same order, and
+// the same waits from one to the other within each platform as within the first.
+spec fn lined_up(
+  jobs: [Job],
+  needs: [List<JobId>],
+  a: Card,
+  a_size: Int,
+  b: Card,
+  b_size: Int,
+) -> Bool {
+  a_size > 0 and every i in 0..a.size {
+    every j in 0..b_size {
+      peer = i / a_size * b_size + j
+      j <= peer < b.size
+        and same_platform(jobs, a[i], b[peer])
+        and waits_for(needs, a[i], b[peer]) == waits_for(needs, a[i % a_size], b[j])
+    }
+  }
+}
 
-  a.size == b.size and every i in 0..a.size {
-    jobs[a[i]].platform == jobs[b[i]].platform
-      and order.is_before(b[i], a[i]) == order.is_before(b[0], a[0])
+fn is_lined_up(jobs: [Job], order: Ordering, a: Card, a_size: Int, b: Card, b_size: Int) -> Bool {
+  claim result == lined_up(jobs, order.needs, a, a_size, b, b_size)
+
+  a_size > 0 and every i in 0..a.size {
+    every j in 0..b_size {
+      peer = i / a_size * b_size + j
+      j <= peer < b.size
+        and jobs[a[i]].platform == jobs[b[peer]].platform
+        and order.is_before(b[peer], a[i]) == order.is_before(b[j], a[i % a_size])
+    }
+  }
+}
+
+// Whether the cards hold a chain for each of two or more platforms, and all of those have the same
+// steps and batches in the same order.
+spec fn matching_platforms(jobs: [Job], needs: [List<JobId>], cards: [Card]) -> Bool {
+  every a in cards {
+    one_step(jobs, a)
+      and batch_size(jobs, a) < a.size
+      and every id in a { jobs[id].platform is not none }
+      and every b in cards {
+        lined_up(jobs, needs, a, batch_size(jobs, a), b, batch_size(jobs, b))
+      }
+  }
+}
+
+fn has_matching_platforms(jobs: [Job], order: Ordering, cards: [Card]) -> Bool {
+  claim result == matching_platforms(jobs, order.needs, cards)
+
+  sizes = cards.map(card => count_batch(jobs, card))
+  every i, a in cards {
+    is_one_step(jobs, a)
+      and sizes[i] < a.size
+      and a.all(id => jobs[id].platform is not none)
+      and every j, b in cards { is_lined_up(jobs, order, a, sizes[i], b, sizes[j]) }
+  }
+}
+
+// Whether the cards' jobs at `i` and those at `j` make two chains that run side by side, have the
+// same order, and step for step wait for and are awaited by the same outside jobs.
+spec fn twins(needs: [List<JobId>], cards: [Card], i: Int, j: Int) -> Bool {
+  every a in cards { 0 <= i < j < a.size }
+    and every a in cards {
+      every b in cards {
+        waits_for(needs, a[i], b[i]) == waits_for(needs, a[j], b[j])
+          and not waits_for(needs, a[i], b[j])
+          and not waits_for(needs, a[j], b[i])
+      }
+    }
+    and every other in 0..needs.size {
+      any a in cards { a[i] == other or a[j] == other } or every a in cards {
+        waits_for(needs, a[i], other) == waits_for(needs, a[j], other)
+          and waits_for(needs, other, a[i]) == waits_for(needs, other, a[j])
+      }
+    }
+}
+
+fn are_twins(order: Ordering, cards: [Card], i: Int, j: Int) -> Bool {
+  claim result == twins(order.needs, cards, i, j)
+
+  cards.all(a => 0 <= i < j < a.size)
+    and cards.all(a => cards.all(b => {
+      order.is_before(b[i], a[i]) == order.is_before(b[j], a[j])
+        and not order.is_before(b[j], a[i])
+        and not order.is_before(b[i], a[j])
+    }))
+    and every other in 0..order.needs.size {
+      cards.any(a => a[i] == other or a[j] == other) or cards.all(a => {
+        order.is_before(other, a[i]) == order.is_before(other, a[j])
+          and order.is_before(a[i], other) == order.is_before(a[j], other)
+      })
+    }
+}
+
+// Whether two cards have the same platforms and shards in the same places.
+spec fn same_places(jobs: [Job], a: Card, b: Card) -> Bool {
+  a.size == b.size and every i in 0..a.size { blocks.paired(jobs, :per_shard, a[i], b[i]) }
+}
+
+fn has_same_places(jobs: [Job], a: Card, b: Card) -> Bool {
+  claim result == same_places(jobs, a, b)
+
+  a.size == b.size and every i in 0..a.size { Pairing.per_shard.pairs(jobs, a[i], b[i]) }
+}
+
+// Whether the cards hold, on each platform, a chain for each of two or more shards. Each chain is
+// the twin of the one before it, and so of them all.
+spec fn matching_shards(jobs: [Job], needs: [List<JobId>], cards: [Card]) -> Bool {
+  cards.size > 0
+    and every card in cards {
+      one_step(jobs, card)
+        and batch_size(jobs, card) > 1
+        and every id in card { jobs[id].shard is not none }
+        and same_places(jobs, card, cards[0])
+    }
+    and every i in 1..cards[0].size {
+      if same_platform(jobs, cards[0][i - 1], cards[0][i]) { twins(needs, cards, i - 1, i) }
+    }
+}
+
+fn has_matching_shards(jobs: [Job], order: Ordering, cards: [Card]) -> Bool {
+  claim result == matching_shards(jobs, order.needs, cards)
+
+  first = cards.first() else return false
+  cards.all(card => {
+    is_one_step(jobs, card)
+      and count_batch(jobs, card) > 1
+      and card.all(id => jobs[id].shard is not none)
+      and has_same_places(jobs, card, first)
+  })
+    and every i in 1..first.size {
+      jobs[first[i - 1]].platform != jobs[first[i]].platform or are_twins(order, cards, i - 1, i)
+    }
+}
+
+// Whether platforms share a card only inside a platform fold, shards only inside a shard fold, and
+// each fold's chains match. `around` is the pairing of the fold that the block is in, if any.
+pub spec fn matching_folds(
+  jobs: [Job],
+  needs: [List<JobId>],
+  block: Block,
+  around: Pairing,
+) -> Bool {
+  match block {
+    :card(card) => match around {
+      :all_to_all => card.size == 1
+      :per_platform => batch_size(jobs, card) == 1
+      :per_shard => true
+    }
+    :series(parts) | :parallel(parts) => every part in parts {
+      matching_folds(jobs, needs, part, around)
+    }
+    :fold(inner) => around == :all_to_all
+      and matching_platforms(jobs, needs, blocks.cards_in(inner))
+      and matching_folds(jobs, needs, inner, :per_platform)
+    :shard_fold(inner) => {
+      cards = blocks.cards_in(inner)
+      around != :per_shard
+        and matching_shards(jobs, needs, cards)
+        and (around == :per_platform or batch_size(jobs, cards[0]) == cards[0].size)
+        and matching_folds(jobs, needs, inner, :per_shard)
+    }
+  }
+}
+
+pub fn has_matching_folds(
+  jobs: [Job],
+  order: Ordering,
+  block: Block,
+  around: Pairing = :all_to_all,
+) -> Bool {
+  claim result == matching_folds(jobs, order.needs, block, around)
+
+  match block {
+    :card(card) => match around {
+      :all_to_all => card.size == 1
+      :per_platform => count_batch(jobs, card) == 1
+      :per_shard => true
+    }
+    :series(parts) | :parallel(parts) =>
+      parts.all(part => has_matching_folds(jobs, order, part, around))
+    :fold(inner) => around == :all_to_all
+      and has_matching_platforms(jobs, order, inner.cards())
+      and has_matching_folds(jobs, order, inner, :per_platform)
+    :shard_fold(inner) => {
+      cards = inner.cards()
+      around != :per_shard
+        and has_matching_shards(jobs, order, cards)
+        and (around == :per_platform or count_batch(jobs, cards[0]) == cards[0].size)
+        and has_matching_folds(jobs, order, inner, :per_shard)
+    }
   }
 }
 

@@ -60,6 +60,59 @@ test "jobs can't share a card outside a fold" {
   expect not has_matching_folds(release.jobs, Ordering(release), loose(release, "a.x+a.y"))
 }
 
+test "in a shard fold, each job waits just for its own shard" {
+  release = sketch("a:1 a:2 b:1<a:1 b:2<a:2")
+  chains = Block.series([loose(release, "a:1+a:2"), loose(release, "b:1+b:2")])
+  expect is_real_block(release.jobs, Ordering(release), :shard_fold(chains), :all_to_all)
+  expect not is_real_block(release.jobs, Ordering(release), :fold(chains), :all_to_all)
+}
+
+fn may_batch(text: Str, cards: Str) -> Bool {
+  release = sketch(text)
+  has_matching_folds(release.jobs, Ordering(release), :shard_fold(loose(release, cards)))
+}
+
+test may_batch {
+  "k a:1 a:2 b:1<a:1,k b:2<a:2,k", "a:1+a:2 b:1+b:2" => true
+  "a:1 b:2", "a:1+b:2"                               => false  // another step
+  "a.x:1 x.a:1", "a.x:1+x.a:1"                       => false  // one shard twice
+  "a:1 a", "a:1+a"                                   => false  // no shard
+  "a:1", "a:1"                                       => false  // only one chain
+  "a.x:1 a:2", "a.x:1+a:2"                           => false  // another platform
+  "a:1 a:2 b:1 b:2", "a:1+a:2 b:2+b:1"               => false  // dots under the wrong shard
+  "a:1 a:2 b:1<a:1 b:2", "a:1+a:2 b:1+b:2"           => false  // another order
+  "a:1 a:2<a:1", "a:1+a:2"                           => false  // not side by side
+  "a:1 a:2 a:3<a:1", "a:1+a:2+a:3"                   => false  // nor are these
+  "k a:1 a:2<k", "a:1+a:2"                           => false  // One waits for an outside job.
+  "a:1 a:2 k<a:1", "a:1+a:2"                         => false  // One is awaited.
+}
+
+test "platforms may fold only if their shards and batches match" {
+  expect not may_fold("a.x:1 a.y:2", "a.x:1+a.y:2")
+
+  release = sketch("a.x:1 a.x:2 a.y:1 a.y:2 a.y:3")
+  (jobs, order) = (release.jobs, Ordering(release))
+  same = loose(release, "a.x:1+a.x:2+a.y:1+a.y:2")
+  expect has_matching_folds(jobs, order, :fold(:shard_fold(same)))
+
+  wrong = each(
+    Block.fold(same),
+    Block.shard_fold(same),
+    Block.shard_fold(:fold(same)),
+    Block.fold(:shard_fold(loose(release, "a.x:1+a.x:2+a.y:1+a.y:3"))),
+    Block.fold(:shard_fold(loose(release, "a.x:1+a.x:2+a.y:1+a.y:2+a.y:3"))),
+    Block.fold(:shard_fold(loose(release, "a.x:1+a.y:1+a.x:2+a.y:2"))),
+  )
+  expect not has_matching_folds(jobs, order, wrong)
+}
+
+test "a platform whose shards wait for each other's jobs can't fold with one whose shards don't" {
+  on_x = "a.x:1 a.x:2 b.x:1<a.x:1 b.x:2<a.x:2"
+  release = sketch("{on_x} a.y:1 a.y:2 b.y:1<a.y:1,a.y:2 b.y:2<a.y:1,a.y:2")
+  cards = loose(release, "a.x:1+a.x:2+a.y:1+a.y:2 b.x:1+b.x:2+b.y:1+b.y:2").cards()
+  expect not has_matching_platforms(release.jobs, Ordering(release), cards)
+}
+
 fn may_draw(from: Str, to: Str, pairing: Pairing) -> Bool {
   release = sketch("a.x a.y a.z b.x b.y b.z c.x c.z")
   cards = loose(release, "a.x+a.y+a.z b.x+b.y+b.z c.x+c.z").cards()

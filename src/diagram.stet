@@ -29,8 +29,8 @@ pub fn Diagram.new(pipeline: Pipeline) -> Diagram {
   // Every job has one status dot.
   claim checks.one_dot_each(blocks.cards_in(result.root), pipeline.jobs.size)
 
-  // Chains fold together only when their structure matches.
-  claim checks.matching_folds(pipeline.jobs, pipeline.needs(), result.root)
+  // Chains fold together only when their structure matches, and for shards their outside waits.
+  claim checks.matching_folds(pipeline.jobs, pipeline.needs(), result.root, :all_to_all)
 
   // No arrow stands for more or less than its line will show.
   claim checks.drawable(pipeline.jobs, result.root.cards(), result.arrows)

@@ -5,13 +5,39 @@ import ./ordering { Ordering, Wait }
 import ./pipeline { Job, JobId }
 import ./tangles
 
-// Each end is one job or a whole card. If the arrow is per platform, the ends are the jobs on all
+// Each end is one batch or a whole card. If the arrow is per platform, the ends are the jobs on all
 // the platforms that its two cards share.
 pub data Arrow { from: List<JobId>, to: List<JobId>, pairing: Pairing = :all_to_all }
 
 pub fn Arrow.waits(self, jobs: [Job]) -> List<Wait> { @pairing.waits(jobs, @from, @to) }
 
+// All of a batch has the same outside waits, so its first job stands for it as arrows are chosen.
 pub fn needed(jobs: [Job], order: Ordering, block: Block) -> List<Arrow> {
+  var batches = Map<JobId, List<JobId>>()
+  first_jobs = block.map_cards(card => {
+    if jobs[card[0]].shard is none { return card }
+    blocks.batches(jobs, card).map(batch => {
+      batches[batch[0]] = batch
+      batch[0]
+    })
+  })
+
+  var arrows = between_jobs(jobs, order, first_jobs)
+  for edit arrow in arrows {
+    widen(edit arrow.from, batches)
+    widen(edit arrow.to, batches)
+  }
+
+  arrows
+}
+
+fn widen(edit end: List<JobId>, batches: Map<JobId, List<JobId>>) {
+  if not batches.has(end[0]) { return }
+  end = end.flat_map(first => batches.get(first) else panic("an end's jobs are on one card"))
+}
+
+// Chooses the arrows for a block that has one job in each batch.
+fn between_jobs(jobs: [Job], order: Ordering, block: Block) -> List<Arrow> {
   cards = block.cards()
   index = blocks.CardIndex(cards)
   leftovers = leftover_waits(jobs, order, block)

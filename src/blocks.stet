@@ -58,6 +58,17 @@ pub fn Block.cards(self) -> List<Card> {
 
 pub fn Block.jobs(self) -> List<JobId> { @cards().flat_map(card => card) }
 
+// Returns the same nesting, with other cards.
+pub fn Block.map_cards(self, change: fn(Card) -> Card) -> Block {
+  match self {
+    :card(jobs) => :card(change(jobs))
+    :series(stages) => :series(stages.map(stage => stage.map_cards(change)))
+    :parallel(lanes) => :parallel(lanes.map(lane => lane.map_cards(change)))
+    :fold(inner) => :fold(inner.map_cards(change))
+    :shard_fold(inner) => :shard_fold(inner.map_cards(change))
+  }
+}
+
 pub fn Block.folds(self) -> List<Block> {
   match self {
     :card(_) | :shard_fold(_) => []

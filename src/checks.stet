@@ -346,24 +346,23 @@ pub fn has_matching_folds(
   }
 }
 
-// Whether `end` is the jobs of `card` whose platforms `other` has too.
-spec fn shared_part(jobs: [Job], end: [JobId], card: [JobId], other: [JobId]) -> Bool {
-  every id in end { card.has(id) } and every id in card {
-    end.has(id) == any peer in other { jobs.get(peer)?.platform == jobs.get(id)?.platform }
-  }
+// Returns the batches of `card` whose platforms `other` has too.
+spec fn shared_part(jobs: [Job], card: [JobId], other: [JobId]) -> [JobId] {
+  card.filter(id => any peer in other { same_platform(jobs, peer, id) })
 }
 
-// Whether a line between two cards can say just what the arrow does. A solid one touches one dot or
-// a whole card, and a dashed one stands for a wait within each platform that the cards share.
+spec fn batch_or_card(jobs: [Job], end: [JobId], card: Card) -> Bool {
+  end == card or (end.size > 0 and end == shared_part(jobs, card, end[..1]))
+}
+
+// Whether a line between two cards can say just what the arrow does. A solid one touches all of one
+// batch or a whole card, and a dashed one joins all the jobs within each platform that they share.
 spec fn fits(jobs: [Job], arrow: Arrow, source: Card, target: Card) -> Bool {
   match arrow.pairing {
+    :all_to_all => batch_or_card(jobs, arrow.from, source) and batch_or_card(jobs, arrow.to, target)
+    :per_platform => arrow.from == shared_part(jobs, source, target)
+      and arrow.to == shared_part(jobs, target, source)
     :per_shard => false
-    :all_to_all => (arrow.from == source or (arrow.from.size == 1 and source.has(arrow.from[0])))
-      and (arrow.to == target or (arrow.to.size == 1 and target.has(arrow.to[0])))
-    :per_platform => arrow.from.size == arrow.to.size
-      and shared_part(jobs, arrow.from, source, target)
-      and shared_part(jobs, arrow.to, target, source)
-      and every at, id in arrow.from { jobs.get(id)?.platform == jobs.get(arrow.to[at])?.platform }
   }
 }
 
@@ -388,22 +387,20 @@ fn does_fit(jobs: [Job], arrow: Arrow, source: Card, target: Card) -> Bool {
   claim result == fits(jobs, arrow, source, target)
 
   match arrow.pairing {
-    :per_shard => false
-    :all_to_all => is_dot_or_card(arrow.from, source) and is_dot_or_card(arrow.to, target)
-    :per_platform => arrow.from.size == arrow.to.size
-      and is_shared_part(jobs, arrow.from, source, target)
+    :all_to_all =>
+      is_batch_or_card(jobs, arrow.from, source) and is_batch_or_card(jobs, arrow.to, target)
+    :per_platform => is_shared_part(jobs, arrow.from, source, target)
       and is_shared_part(jobs, arrow.to, target, source)
-      and every at, id in arrow.from { jobs[id].platform == jobs[arrow.to[at]].platform }
+    :per_shard => false
   }
 }
 
-fn is_dot_or_card(end: [JobId], card: Card) -> Bool {
-  end == card or (end is [only] and card.has(only))
+fn is_batch_or_card(jobs: [Job], end: [JobId], card: Card) -> Bool {
+  end == card or (end.size > 0 and is_shared_part(jobs, end, card, end[..1]))
 }
 
-fn is_shared_part(jobs: [Job], end: [JobId], card: Card, other: Card) -> Bool {
-  claim result == shared_part(jobs, end, card, other)
+fn is_shared_part(jobs: [Job], end: [JobId], card: Card, other: [JobId]) -> Bool {
+  claim result == (end == shared_part(jobs, card, other))
 
-  end.all(id => card.has(id))
-    and card.all(id => end.has(id) == other.any(peer => jobs[peer].platform == jobs[id].platform))
+  end == card.filter(id => other.any(peer => jobs[peer].platform == jobs[id].platform))
 }

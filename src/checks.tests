@@ -130,3 +130,19 @@ test may_draw {
   "a.x+a.z", "b.x+b.z", :per_platform         => false  // It would seem to cover y too.
   "a.x+a.z", "c.z+c.x", :per_platform         => false  // These waits cross platforms.
 }
+
+fn may_draw_batches(from: Str, to: Str, pairing: Pairing) -> Bool {
+  release = sketch("a.x:1 a.x:2 a.y:1 a.y:2 b.x b.y")
+  cards = loose(release, "a.x:1+a.x:2+a.y:1+a.y:2 b.x+b.y").cards()
+  arrow = Arrow { from: ids(release, from), to: ids(release, to), pairing }
+  are_drawable(release.jobs, cards, [arrow])
+}
+
+test may_draw_batches {
+  "a.y:1+a.y:2", "b.x", :all_to_all                   => true
+  "a.y:1", "b.x", :all_to_all                         => false
+  "a.x:1+a.y:1", "b.x", :all_to_all                   => false
+  "a.x:1+a.x:2+a.y:1+a.y:2", "b.x+b.y", :per_platform => true
+  "a.x:1+a.y:1", "b.x+b.y", :per_platform             => false
+  "a.x:1+a.x:2", "a.y:1+a.y:2", :per_shard            => false
+}

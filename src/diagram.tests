@@ -1,6 +1,6 @@
 import random
 import ./pipeline { Entry, Source, Status }
-import ./samples { all_orderings, random_release, random_source, sketch }
+import ./samples { all_orderings, has_n_shape, random_release, random_source, sketch }
 
 // Makes a pipeline in which each job waits for the earlier ones that `has_wait` picks.
 fn numbered_jobs(count: Size, has_wait: fn() -> Bool) -> Pipeline {
@@ -10,19 +10,6 @@ fn numbered_jobs(count: Size, has_wait: fn() -> Bool) -> Pipeline {
   })
 
   Pipeline(Source { jobs })
-}
-
-// An ordering nests exactly when no four of its jobs make an N (Valdes, Tarjan and Lawler, 1982).
-fn has_n_shape(before: [List<Bool>]) -> Bool {
-  jobs = List.filled_by(before.size, job => job)
-  jobs.any(b => {
-    later = jobs.filter(job => before[b][job])
-    jobs.filter(a => not before[a][b] and not before[b][a]).any(a => later.any(c => {
-      before[a][c] and later.any(d => {
-        [(c, d), (a, d)].all(((x, y)) => not before[x][y] and not before[y][x])
-      })
-    }))
-  })
 }
 
 fn expect_exact(release: Pipeline, diagram: Diagram) {

@@ -43,6 +43,19 @@ pub fn all_orderings(needs: [List<Size>]) -> List<List<Bool>> {
   before
 }
 
+// An ordering nests exactly when no four of its jobs make an N (Valdes, Tarjan and Lawler, 1982).
+pub fn has_n_shape(before: [List<Bool>]) -> Bool {
+  jobs = List.filled_by(before.size, job => job)
+  jobs.any(b => {
+    later = jobs.filter(job => before[b][job])
+    jobs.filter(a => not before[a][b] and not before[b][a]).any(a => later.any(c => {
+      before[a][c] and later.any(d => {
+        [(c, d), (a, d)].all(((x, y)) => not before[x][y] and not before[y][x])
+      })
+    }))
+  })
+}
+
 // Writes a series as a b, a parallel block as (a | b), a platform fold as [a.x+a.y], and a shard
 // fold as <a:1+a:2>.
 pub fn formula(release: Pipeline, block: Block) -> Text {
@@ -83,6 +96,63 @@ pub fn random_source(seed: u32) -> Source {
       })
 
       made.push((step, suffix))
+    }
+  }
+
+  Source { platforms: ["w", "x", "y", "z"], jobs }
+}
+
+pub fn sharded_release(seed: u32) -> Pipeline { Pipeline(sharded_source(seed)) }
+
+// Makes a pipeline in which a step may run on each platform, in each shard, or both. It waits for
+// an earlier one on its own platform or all, and in its own shard or all, with a few exceptions.
+pub fn sharded_source(seed: u32) -> Source {
+  var rng = random.new(seed), jobs = List<Entry>(), made = List<(Int, Text)>()
+  noise = F64(rng.below(3)) * 0.007
+  variants = [".x", ".y", ".z"].first_items(2 + rng.below(2)).map(suffix => "{suffix}")
+  numbers = ["9", "10", "1", "pt-BR"].first_items(2 + rng.below(3))
+  for step in 0..rng.between(2, 6) {
+    links = List.filled_by(
+      step + 1,
+      at => (at < step and rng.chance(0.45), rng.chance(0.85), rng.chance(0.7)),
+    )
+    suffixes: List<Text> = if rng.chance(0.8) { variants } else { [""] }
+    shards: List<Text?> = if rng.chance(0.6) {
+      numbers.map(number => some("{number}"))
+    } else {
+      [none]
+    }
+
+    for suffix in suffixes {
+      // These set one platform's whole batch apart.
+      strays = made.filter(_ => rng.chance(noise * 2.0))
+      for shard in shards.filter(_ => jobs.is_empty() or not rng.chance(noise)) {
+        var entry = Entry {
+          name: "s{step}{suffix}",
+          status: Status.all[rng.below(Status.all.size)],
+        }
+
+        if shard is some(number) {
+          entry = Entry { ..entry, name: "{entry.name}:{number}", shard: number }
+        }
+
+        for at, (earlier, other) in made {
+          (is_linked, by_platform, by_shard) = links[earlier]
+          is_usual = is_linked
+            and (not by_platform or other == suffix or other == "" or suffix == "")
+            and (not by_shard
+              or other != suffix
+              or jobs[at].shard == shard
+              or jobs[at].shard is none
+              or shard is none)
+          if (is_usual or strays.has(made[at])) != rng.chance(noise) {
+            entry.needs.push(jobs[at].name)
+          }
+        }
+
+        jobs.push(entry)
+        made.push((step, suffix))
+      }
     }
   }
 

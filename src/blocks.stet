@@ -17,6 +17,11 @@ pub fn batches(jobs: [Job], card: [JobId]) -> List<List<JobId>> {
   card.chunks_by(id => jobs[id].platform).map(batch => copy batch)
 }
 
+// Whether the card is in a shard fold.
+pub fn is_batched(jobs: [Job], card: Card) -> Bool {
+  card is [first, second, ..] and jobs[first].platform == jobs[second].platform
+}
+
 // Joins blocks one after another, with no needless nesting.
 pub fn in_series(stages: [Block]) -> Block {
   flat = stages.flat_map(stage => if stage is :series(inner) { inner } else { [stage] })

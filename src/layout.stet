@@ -9,6 +9,7 @@ import ./pipeline { Job }
 import ./routes { Routes }
 
 pub const title_height = 30
+pub const title_baseline = 19
 pub const line_height = 15
 pub const title_font = 12
 pub const small_font = 11
@@ -18,6 +19,12 @@ pub const frame_padding = 8
 const dot_pitch = 19
 const dot_row_height = 30
 const dot_margin = 24  // Room on each side of a row of dots, for arrows to and from the whole card.
+const tag_font = 9
+
+// If a shard is longer than this, the dots are numbered, and a caption explains.
+const longest_tag = 4
+const tray_gap = 6
+const tray_footroom = 14  // Room for the head of an arrow that touches a batch.
 
 pub data Point { x: Int, y: Int }
 pub data Extent { start: Int, end: Int }
@@ -26,8 +33,19 @@ pub data Rect { across: Extent, down: Extent }
 pub fn Extent.size(self) -> Int { @end - @start }
 pub fn Extent.middle(self) -> Int { (@start + @end) / 2 }
 
-// A card where it's drawn, with the center of each dot.
-pub data Tile { card: Card, label: Label, rect: Rect, dots: List<Point> }
+// A card where it's drawn.
+pub data Tile {
+  card: Card,
+  label: Label,
+  rect: Rect,
+  dots: List<Point> = [],      // the center of each
+  tags: List<Text> = [],       // what's written above each dot of a folded card
+  failures: List<Point> = [],  // where each of the label's failures is written
+  trays: List<Tray> = [],
+}
+
+// The box around one platform's batch, on a card that has several.
+pub data Tray { platform: Text, rect: Rect }
 
 // The outline of a fold, and the lines of text that say which platform each dot stands for.
 pub data Frame { rect: Rect, caption: List<Text> }
@@ -107,31 +125,126 @@ pub fn extent_of(grid: Grid, columns: [Extent], block: Block) -> Extent {
   Extent { start: columns[first].start, end: columns[last].end }
 }
 
+// How a folded card's dots are arranged. Batches wrap, and stand side by side in trays, so that an
+// arrow from below can reach each. Other cards have one group of dots.
+data Spacing { tags: List<Text>, groups: Int, per_row: Int, pitch: Int, group_width: Int }
+
+fn Spacing.new(jobs: [Job], card: Card) -> Spacing {
+  is_batched = blocks.is_batched(jobs, card)
+  tags = if is_batched { shard_tags(labels.shards(jobs, card)) } else { numbers(card.size) }
+  groups = card.size / tags.size
+  per_row = if is_batched { min(tags.size, longest_row(groups, tags.size)) } else { card.size }
+  pitch = max(dot_pitch, if is_batched { widest(tags, tag_font) + 5 } else { 0 })
+  var group_width = per_row * pitch
+  if groups > 1 {
+    group_width = max(group_width, widest(labels.platforms(jobs, card), small_font)) + 8
+  }
+
+  Spacing { tags, groups, per_row, pitch, group_width }
+}
+
+table longest_row(batches: Int, batch_size: Int) -> Int {
+  1     | _      => 20
+  2..=3 | _      => 10
+  _     | 0..=40 => 5
+  _     | _      => 10
+}
+
+fn Spacing.size(self) -> Point {
+  height = @tags.size.ceil_div(@per_row) * dot_row_height
+  Point {
+    x: @groups * (@group_width + tray_gap) - tray_gap,
+    y: if @groups > 1 { line_height + height + tray_footroom } else { height },
+  }
+}
+
+fn shard_tags(shards: [Text]) -> List<Text> {
+  are_short = shards.all(shard => unicode.display_width(shard) <= longest_tag)
+  if are_short { shards } else { numbers(shards.size) }
+}
+
+fn numbers(count: Size) -> List<Text> { List.filled_by(count, at => "{at + 1}") }
+
+fn widest(texts: [Text], font_size: Int) -> Int {
+  var width = 0
+  for text in texts { width = max(width, text_width(text, font_size)) }
+  width
+}
+
 // A single job has its dot beside its name. A folded card has its step, its failures, and its dots.
 fn card_size(jobs: [Job], card: Card) -> Point {
   label = labels.of(jobs, card)
   var width = text_width(label.title, title_font) + 38
   if card.size == 1 { return Point { x: width, y: title_height } }
 
-  width = max(width, card.size * dot_pitch + 2 * dot_margin)
-  for name in label.failures { width = max(width, text_width(name, small_font) + 16) }
-  for entry in caption_entries(jobs, card) { width = max(width, text_width(entry, small_font)) }
-  Point { x: width, y: title_height + label.failures.size * line_height + dot_row_height }
+  dots = Spacing(jobs, card).size()
+  width = max(width, dots.x + 2 * dot_margin)
+  width = max(width, failure_width(label))
+  width = max(width, widest(caption_entries(jobs, card), small_font))
+  failure_lines = label.failures.size.ceil_div(failures_per_line(jobs, card, label))
+  Point { x: width, y: title_height + failure_lines * line_height + dots.y }
+}
+
+fn failure_width(label: Label) -> Int { widest(label.failures, small_font) + 16 }
+
+// Whole batches may fail, so their failures take up the width of the dots.
+fn failures_per_line(jobs: [Job], card: Card, label: Label) -> Int {
+  if label.failures.is_empty() or not blocks.is_batched(jobs, card) { return 1 }
+  (Spacing(jobs, card).size().x / failure_width(label)).clamp(1, label.failures.size)
 }
 
 fn tile(jobs: [Job], card: Card, across: Extent, top: Int) -> Tile {
   down = Extent { start: top, end: top + card_size(jobs, card).y }
-  first_dot = if card.size == 1 {
-    Point { x: across.start + 15, y: down.middle() }
+  var placed = Tile { card, label: labels.of(jobs, card), rect: Rect { across, down } }
+  if card.size == 1 {
+    placed.dots.push(Point { x: across.start + 15, y: down.middle() })
   } else {
-    Point { x: across.middle() - (card.size - 1) * dot_pitch / 2, y: down.end - 14 }
+    placed.add_failures(jobs)
+    placed.add_dots(jobs)
   }
 
-  dots = List.filled_by(card.size, at => Point { ..first_dot, x: first_dot.x + at * dot_pitch })
-  Tile { card, label: labels.of(jobs, card), rect: Rect { across, down }, dots }
+  placed
+}
+
+fn Tile.add_failures(edit self, jobs: [Job]) {
+  per_line = failures_per_line(jobs, @card, @label)
+  first = Point { x: @rect.across.middle(), y: @rect.down.start + title_baseline + line_height }
+  pitch = Point { x: failure_width(@label), y: line_height }
+  @failures = in_rows(@label.failures.size, per_line, first, pitch)
+}
+
+fn Tile.add_dots(edit self, jobs: [Job]) {
+  spacing = Spacing(jobs, @card)
+  size = spacing.size()
+  (left, top) = (@rect.across.middle() - size.x / 2, @rect.down.end - size.y)
+  platforms: List<Text> = if spacing.groups > 1 { labels.platforms(jobs, @card) } else { [] }
+  for group in 0..spacing.groups {
+    start = left + group * (spacing.group_width + tray_gap)
+    across = Extent { start, end: start + spacing.group_width }
+    var first = Point { x: across.middle(), y: top + 16 }
+    if spacing.groups > 1 {
+      down = Extent { start: top, end: @rect.down.end - tray_footroom }
+      @trays.push(Tray { platform: platforms[group], rect: Rect { across, down } })
+      first.y += line_height + 2
+    }
+
+    pitch = Point { x: spacing.pitch, y: dot_row_height }
+    @dots.append(in_rows(spacing.tags.size, spacing.per_row, first, pitch))
+    @tags.extend(spacing.tags)
+  }
+}
+
+// Returns points in reading order, where `first` is the middle of the first row.
+fn in_rows(count: Size, per_row: Int, first: Point, pitch: Point) -> List<Point> {
+  left = first.x - (per_row - 1) * pitch.x / 2
+  List.filled_by(count, at => Point {
+    x: left + at % per_row * pitch.x,
+    y: first.y + at / per_row * pitch.y,
+  })
 }
 
 fn caption_entries(jobs: [Job], card: Card) -> List<Text> {
+  if blocks.batches(jobs, card).size == 1 { return [] }
   platforms = labels.platforms(jobs, card)
   List.filled_by(platforms.size, at => "{at + 1}:{platforms[at]}")
 }

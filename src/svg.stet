@@ -8,6 +8,7 @@ import ./lines { Line }
 import ./pipeline { Job, Pipeline, Status }
 
 const style: Html = embed "style.html"
+const shard_style: Html = embed "shard_style.html"
 const margin = 22
 const heading_font = 20
 const corner_radius = 6
@@ -35,10 +36,12 @@ pub fn render(pipeline: Pipeline, diagram: Diagram) -> Text {
   (head, head_size) = header(pipeline, diagram)
   width = max(page.size.x, head_size.x)
   height = head_size.y + page.size.y + margin
+  has_batches = page.tiles.any(tile => blocks.is_batched(pipeline.jobs, tile.card))
+  styles: List<Html> = if has_batches { [style, shard_style] } else { [style] }
   document: Html = """
     <svg xmlns="http://www.w3.org/2000/svg" width="{width}" height="{height}" viewBox="0 0 {width} {height}">
     <title>{pipeline.title}</title>
-    {style}<rect width="100%" height="100%" fill="#fbfcfe"/>
+    {styles}<rect width="100%" height="100%" fill="#fbfcfe"/>
     <g id="header">
     {head}</g>
     <g id="diagram" transform="translate(0 {head_size.y})">
@@ -122,7 +125,7 @@ fn caption(frame: Frame) -> List<Html> {
 fn card(jobs: [Job], tile: Tile) -> Html {
   label = tile.label
   is_folded = tile.card.size > 1
-  (middle, baseline) = (tile.rect.across.middle(), tile.rect.down.start + 19)
+  (middle, baseline) = (tile.rect.across.middle(), tile.rect.down.start + layout.title_baseline)
   var parts: List<Html> = [
     box(if label.dots.has(:failed) { "card alarm" } else { "card" }, tile.rect, 6),
   ]
@@ -133,12 +136,19 @@ fn card(jobs: [Job], tile: Tile) -> Html {
   }
 
   for at, name in label.failures {
-    parts.push(text("failure", middle, baseline + (at + 1) * line_height, name))
+    parts.push(text("failure", tile.failures[at].x, tile.failures[at].y, name))
+  }
+
+  for tray in tile.trays {
+    parts.push(box("tray", tray.rect, 4))
+    parts.push(
+      text("platform", tray.rect.across.middle(), tray.rect.down.start + 12, tray.platform)
+    )
   }
 
   for at, center in tile.dots {
     if is_folded {
-      parts.push(text("number", center.x, center.y - 10, "{at + 1}"))
+      parts.push(text("number", center.x, center.y - 10, tile.tags[at]))
     }
 
     parts.push(dot(center, jobs[tile.card[at]].name, label.dots[at]))

@@ -124,8 +124,8 @@ fn as_chain(jobs: [Job], order: Ordering, whole: BitSet, part: BitSet) -> Chain?
   if part.list() is [id] {
     mark = Mark {
       step: jobs[id].step,
-      earlier: outside(order.earlier[id], whole),
-      later: outside(order.later[id], whole),
+      earlier: outside(copy order.earlier[id], whole),
+      later: outside(copy order.later[id], whole),
     }
 
     return Chain { shape: [mark], jobs: [id], block: :card([id]) }

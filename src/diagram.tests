@@ -1,6 +1,9 @@
 import random
 import ./pipeline { Entry, Source, Status }
-import ./samples { all_orderings, has_n_shape, random_release, random_source, sketch }
+import ./samples {
+  all_orderings, has_n_shape, random_release, random_source, sharded_release, sharded_source,
+  sketch,
+}
 
 // Makes a pipeline in which each job waits for the earlier ones that `has_wait` picks.
 fn numbered_jobs(count: Size, has_wait: fn() -> Bool) -> Pipeline {
@@ -51,12 +54,12 @@ test "larger pipelines are drawn exactly, with no needless arrow" (seed: u32) {
 }
 
 test "folded pipelines are drawn exactly, with no needless arrow" (seed: u32) {
-  release = random_release(seed)
+  release = each(random_release(seed), sharded_release(seed))
   expect_exact(release, Diagram(release))
 }
 
 test "chains that have one step twice, in two spellings, are drawn exactly" (seed: u32) {
-  var source = random_source(seed)
+  var source = each(random_source(seed), sharded_source(seed))
   for edit job in source.jobs {
     job.name = as_repeat(job.name)
     for edit need in job.needs { need = as_repeat(need) }
@@ -76,14 +79,14 @@ fn shape(source: Source) -> (Diagram, List<Text>) {
 }
 
 test "statuses don't change the nesting, the folding or the arrows" (seed: u32, status: Status) {
-  var source = random_source(seed)
+  var source = each(random_source(seed), sharded_source(seed))
   mixed = shape(source)
   for edit job in source.jobs { job.status = status }
   expect shape(source) == mixed
 }
 
 test "nor do the file's order, repeated waits or implied ones" (seed: u32) {
-  var source = random_source(seed), rng = random.stream(seed, 1)
+  var source = each(random_source(seed), sharded_source(seed)), rng = random.stream(seed, 1)
   original = shape(source)
   needs_of = Map.of(source.jobs, job => (job.name, job.needs))
   for edit job in source.jobs {

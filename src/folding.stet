@@ -1,30 +1,34 @@
 // Folds the lanes of a parallel block that differ only by platform.
-import ./blocks { Block }
+import ./blocks { Block, Card }
 import ./ordering { Ordering }
-import ./pipeline { Job, JobId }
+import ./pipeline { Job }
 
-// A lane whose jobs are all on one platform. They're sorted by step and shard, so that two chains
-// line up.
-data Chain { platform: Text, jobs: List<JobId>, structure: List<Link>, block: Block }
+// A lane whose jobs are all on one platform. Each card is one job or one batch. They're sorted by
+// step and shards, so that two chains line up.
+data Chain { platform: Text, cards: List<Card>, structure: List<Link>, block: Block }
 
-// A job's step, and whether it waits for each job of its chain. That comes from the true order and
-// not from the blocks, which may leave out a wait that only one platform has.
-data Link { step: Text, shard: Text?, waits_for: List<Bool> }
+// A card's step and shards, and whether its first job waits for each job of its chain. That comes
+// from the true order and not from the blocks, which may leave out a wait that only one platform
+// has.
+data Link { step: Text, shards: List<Text>, waits_for: List<Bool> }
 
 fn as_chain(jobs: [Job], order: Ordering, lane: Block) -> Chain? {
-  var ids = lane.jobs()
-  platform = try jobs[ids[0]].platform
-  if ids.any(id => jobs[id].platform != platform) { return none }
+  var cards = lane.cards()
+  platform = try jobs[cards[0][0]].platform
+  if cards.any(card => jobs[card[0]].platform != platform) { return none }
 
-  ids.sort_by(id => (jobs[id].step[..], jobs[id].shard else "", id))
-  structure = ids.map(id => Link {
-    step: jobs[id].step,
-    shard: jobs[id].shard,
-    waits_for: ids.map(other => order.is_before(other, id)),
+  cards.sort_by(card => (jobs[card[0]].step[..], shards_of(jobs, card), card[0]))
+  ids = cards.flat_map(card => card)
+  structure = cards.map(card => Link {
+    step: jobs[card[0]].step,
+    shards: shards_of(jobs, card),
+    waits_for: ids.map(other => order.is_before(other, card[0])),
   })
 
-  Chain { platform, jobs: ids, structure, block: lane }
+  Chain { platform, cards, structure, block: lane }
 }
+
+fn shards_of(jobs: [Job], card: Card) -> List<Text> { card.filter_map(id => jobs[id].shard) }
 
 // Chains that are drawn as one.
 type Row { chains: List<Chain> }
@@ -45,21 +49,13 @@ fn Row.try_add(edit self, chain: Chain) -> Bool {
 fn Row.block(self) -> Block {
   if @chains is [only] { return only.block }
   chains = @chains.sorted_by(chain => chain.platform[..])
-  :fold(widen(chains[0].block, chains))
-}
 
-// Gives each card of the first chain's block a job from every chain.
-fn widen(block: Block, chains: [Chain]) -> Block {
-  match block {
-    :card(jobs) => {
-      at = chains[0].jobs.find(jobs[0]) else panic("a chain lists its block's jobs")
-      :card(chains.map(chain => chain.jobs[at]))
-    }
-    :series(stages) => :series(stages.map(stage => widen(stage, chains)))
-    :parallel(lanes) => :parallel(lanes.map(lane => widen(lane, chains)))
-    :shard_fold(inner) => :shard_fold(widen(inner, chains))
-    :fold(_) => panic("a chain has one platform, so it holds no fold")
-  }
+  // Each card of the first chain's block gets the matching card from every chain.
+  :fold(chains[0].block.map_cards(card => {
+    at = chains[0].cards.find_where(each => each[0] == card[0])
+      else panic("a chain lists its block's cards")
+    chains.flat_map(chain => chain.cards[at])
+  }))
 }
 
 pub fn fold(jobs: [Job], order: Ordering, block: Block) -> Block {

@@ -30,6 +30,20 @@ test "chains that differ in anything else don't fold" {
   expect not folded(text).contains("[")
 }
 
+test "platforms fold only where their batches match" {
+  on_x = "a.x:1 a.x:2 b.x:1<a.x:1 b.x:2<a.x:2"
+  expect folded("{on_x} {on_x.replace("x", "y")}")
+    == "[<a.x:1+a.x:2+a.y:1+a.y:2 b.x:1+b.x:2+b.y:1+b.y:2>]"
+
+  on_y = each(
+    "a.y:1 a.y:3 b.y:1<a.y:1 b.y:3<a.y:3",                    // another shard
+    "a.y:1 a.y:2 a.y:3 b.y:1<a.y:1 b.y:2<a.y:2 b.y:3<a.y:3",  // an extra shard
+    "a.y:1 a.y:2 b.y:1<a.y:1,a.y:2 b.y:2<a.y:1,a.y:2",        // waits on every shard
+    "key a.y:1 a.y:2 b.y:1<a.y:1 b.y:2<a.y:2,key",            // the same shards, but in no batch
+  )
+  expect not folded("{on_x} {on_y}").contains("[")
+}
+
 test "in any fold, each platform has the same steps in the same order" (seed: u32) {
   release = random_release(seed)
   jobs = release.jobs

@@ -58,3 +58,212 @@ test "whatever is wrong with --out, it's a failure to write" with scenarios {
 test "whatever fails, the saved diagram is the old one or the new one" with scenarios {
   with_tool(() => check_all_or_nothing("in -o old"))
 }
+
+fn expect_outline(options: Str, jobs: Str, expected: Str) {
+  with_tool(() => {
+    expect run_command(options, input: "\{\"jobs\": [{jobs}]}")
+      == CommandResult { stdout: expected }
+  })
+}
+
+test "numbered shards fold, in the order of their numbers" with scenarios {
+  jobs: List<Text> = [
+    `{"name": "build", "status": "passed"}`,
+    `{"name": "test-10", "needs": ["build"], "status": "failed"}`,
+    `{"name": "test-2", "needs": ["build"], "status": "running"}`,
+    `{"name": "test-1", "needs": ["build"], "status": "passed"}`,
+    `{"name": "publish", "needs": ["test-1", "test-2", "test-10"]}`,
+  ]
+
+  expect_outline("--text --shards", jobs.join(", "), """
+    Release pipeline: 5 jobs, 2 passed, 1 failed, 1 running, 1 pending
+    in order
+    ├─ ✓ build
+    ├─ for each of 1, 2, 10
+    │  └─ ✓▶✗ test  FAILED: test-10
+    └─ ○ publish
+
+    """)
+}
+
+test "shards fold inside a platform fold" with scenarios {
+  jobs: List<Text> = [
+    `{"name": "build-linux", "status": "passed"}`,
+    `{"name": "build-mac", "status": "passed"}`,
+    `{"name": "test-linux-1", "needs": ["build-linux"], "status": "passed"}`,
+    `{"name": "test-mac-1", "needs": ["build-mac"], "status": "failed"}`,
+    `{"name": "test-linux-2", "needs": ["build-linux"], "status": "passed"}`,
+    `{"name": "test-mac-2", "needs": ["build-mac"], "status": "passed"}`,
+    `{"name": "test-linux-3", "needs": ["build-linux"], "status": "failed"}`,
+    `{"name": "test-mac-3", "needs": ["build-mac"], "status": "passed"}`,
+    `{"name": "upload-linux",`
+      + `"needs": ["test-linux-1", "test-linux-2", "test-linux-3"], "status": "skipped"}`,
+    `{"name": "upload-mac",`
+      + `"needs": ["test-mac-1", "test-mac-2", "test-mac-3"], "status": "skipped"}`,
+  ]
+
+  expect_outline("--text --shards", jobs.join(", "), """
+    Release pipeline: 10 jobs, 6 passed, 2 failed, 2 skipped
+    on each of linux, mac, in order
+    ├─ ✓✓ build
+    ├─ for each of 1, 2, 3
+    │  └─ ✓✓✗|✗✓✓ test  FAILED: test-linux-3, test-mac-1
+    └─ –– upload
+
+    """)
+}
+
+test "stated locales fold as chains, and numbers aren't guessed unasked" with scenarios {
+  jobs: List<Text> = [
+    `{"name": "build-linux", "status": "passed"}`,
+    `{"name": "l10n-linux-pt-BR", "shard": "pt-BR", "needs": ["build-linux"], "status": "passed"}`,
+    `{"name": "repack-linux-pt-BR", "shard": "pt-BR",`
+      + `"needs": ["l10n-linux-pt-BR"], "status": "passed"}`,
+    `{"name": "l10n-linux-de", "shard": "de", "needs": ["build-linux"], "status": "passed"}`,
+    `{"name": "repack-linux-de", "shard": "de", "needs": ["l10n-linux-de"], "status": "passed"}`,
+    `{"name": "test-linux-1", "needs": ["build-linux"], "status": "passed"}`,
+    `{"name": "test-linux-2", "needs": ["build-linux"], "status": "passed"}`,
+    `{"name": "build-mac", "status": "passed"}`,
+    `{"name": "l10n-mac-pt-BR", "shard": "pt-BR", "needs": ["build-mac"], "status": "failed"}`,
+    `{"name": "repack-mac-pt-BR", "shard": "pt-BR", "needs": ["l10n-mac-pt-BR"]}`,
+    `{"name": "l10n-mac-de", "shard": "de", "needs": ["build-mac"], "status": "passed"}`,
+    `{"name": "repack-mac-de", "shard": "de", "needs": ["l10n-mac-de"], "status": "passed"}`,
+    `{"name": "test-mac-1", "needs": ["build-mac"], "status": "passed"}`,
+    `{"name": "test-mac-2", "needs": ["build-mac"], "status": "passed"}`,
+  ]
+
+  expect_outline("--text", jobs.join(", "), """
+    Release pipeline: 14 jobs, 12 passed, 1 failed, 1 pending
+    on each of linux, mac, in order
+    ├─ ✓✓ build
+    └─ side by side
+       ├─ for each of de, pt-BR, in order
+       │  ├─ ✓✓|✓✗ l10n  FAILED: l10n-mac-pt-BR
+       │  └─ ✓✓|✓○ repack
+       ├─ ✓✓ test-1
+       └─ ✓✓ test-2
+
+    """)
+}
+
+test "stated platforms, shards and steps fold" with scenarios {
+  jobs: List<Text> = [
+    `{"name": "build (ubuntu-22.04)", "platform": "ubuntu-22.04", "status": "passed"}`,
+    `{"name": "Xcode build for mac", "platform": "macOS-14", "step": "build", "status": "passed"}`,
+    `{"name": "test (ubuntu-22.04, 3.10)", "platform": "ubuntu-22.04", "shard": "3.10",`
+      + `"needs": ["build (ubuntu-22.04)"], "status": "passed"}`,
+    `{"name": "test (ubuntu-22.04, 3.9)", "platform": "ubuntu-22.04", "shard": "3.9",`
+      + `"needs": ["build (ubuntu-22.04)"], "status": "passed"}`,
+    `{"name": "test (macos-14, 3.10)", "platform": "macos-14", "shard": "3.10",`
+      + `"needs": ["Xcode build for mac"], "status": "failed"}`,
+    `{"name": "test (macos-14, 3.9)", "platform": "macos-14", "shard": "3.9",`
+      + `"needs": ["Xcode build for mac"], "status": "passed"}`,
+  ]
+
+  expect_outline("--text", jobs.join(", "), """
+    Release pipeline: 6 jobs, 5 passed, 1 failed
+    on each of macos-14, ubuntu-22.04, in order
+    ├─ ✓✓ build
+    └─ for each of 3.9, 3.10
+       └─ ✓✗|✓✓ test  FAILED: "test (macos-14, 3.10)"
+
+    """)
+}
+
+test "a platform with an extra shard gets its own row" with scenarios {
+  jobs: List<Text> = [
+    `{"name": "build-linux"}`,
+    `{"name": "build-mac"}`,
+    `{"name": "build-windows"}`,
+    `{"name": "test-1-linux", "needs": ["build-linux"]}`,
+    `{"name": "test-2-linux", "needs": ["build-linux"]}`,
+    `{"name": "test-3-linux", "needs": ["build-linux"]}`,
+    `{"name": "test-1-mac", "needs": ["build-mac"]}`,
+    `{"name": "test-2-mac", "needs": ["build-mac"]}`,
+    `{"name": "test-1-windows", "needs": ["build-windows"]}`,
+    `{"name": "test-2-windows", "needs": ["build-windows"]}`,
+  ]
+
+  expect_outline("--text --shards", jobs.join(", "), """
+    Release pipeline: 10 jobs, 10 pending
+    side by side
+    ├─ on each of mac, windows, in order
+    │  ├─ ○○ build
+    │  └─ for each of 1, 2
+    │     └─ ○○|○○ test
+    └─ in order
+       ├─ ○ build-linux
+       └─ for each of 1, 2, 3
+          └─ ○○○ test [linux]
+
+    """)
+}
+
+test "a shard with a wait of its own keeps its own card" with scenarios {
+  jobs: List<Text> = [
+    `{"name": "build-linux"}`,
+    `{"name": "build-mac"}`,
+    `{"name": "test-linux-1", "needs": ["build-linux"]}`,
+    `{"name": "test-linux-2", "needs": ["build-linux"]}`,
+    `{"name": "test-linux-3", "needs": ["build-linux"]}`,
+    `{"name": "test-linux-4", "needs": ["build-linux"]}`,
+    `{"name": "test-mac-1", "needs": ["build-mac"]}`,
+    `{"name": "test-mac-2", "needs": ["build-mac"]}`,
+    `{"name": "test-mac-3", "needs": ["build-mac"]}`,
+    `{"name": "test-mac-4", "needs": ["build-mac"]}`,
+    `{"name": "coverage-linux", "needs": ["test-linux-2"]}`,
+    `{"name": "coverage-mac", "needs": ["test-mac-2"]}`,
+  ]
+
+  expect_outline("--text --shards", jobs.join(", "), """
+    Release pipeline: 12 jobs, 12 pending
+    on each of linux, mac, in order
+    ├─ ○○ build
+    └─ side by side
+       ├─ for each of 1, 3, 4
+       │  └─ ○○○|○○○ test
+       └─ in order
+          ├─ ○○ test [2]
+          └─ ○○ coverage
+
+    """)
+}
+
+test "an extra wait names a batch by its first job and its size" with scenarios {
+  jobs: List<Text> = [
+    `{"name": "build-linux"}`,
+    `{"name": "build-mac"}`,
+    `{"name": "sign-linux", "needs": ["build-linux"]}`,
+    `{"name": "sign-mac", "needs": ["build-mac"]}`,
+    `{"name": "test-linux-1", "needs": ["build-linux"]}`,
+    `{"name": "test-linux-2", "needs": ["build-linux"]}`,
+    `{"name": "test-mac-1", "needs": ["build-mac"]}`,
+    `{"name": "test-mac-2", "needs": ["build-mac"]}`,
+    `{"name": "publish", "needs": ["sign-linux", "sign-mac"]}`,
+    `{"name": "announce", "needs": ["publish"]}`,
+  ]
+
+  expect_outline("--text --shards", jobs.join(", "), """
+    Release pipeline: 10 jobs, 10 pending
+    side by side
+    ├─ in order
+    │  ├─ on each of linux, mac, in order
+    │  │  ├─ ○○ build
+    │  │  └─ ○○ sign
+    │  ├─ ○ publish
+    │  └─ ○ announce
+    └─ on each of linux, mac
+       └─ for each of 1, 2
+          └─ ○○|○○ test
+    extra waits
+      build-linux, build-mac → test-linux-1 (batch of 2), test-mac-1 (batch of 2) (each on its own platform)
+
+    """)
+}
+
+test "a blank shard is refused" with scenarios {
+  with_tool(() => {
+    result = run_command("--text", input: `{"jobs": [{"name": "test-1", "shard": " "}]}`)
+    expect result.exit_code == 1 and result.stdout == "" and result.stderr.contains("blank")
+  })
+}

@@ -87,7 +87,10 @@ pub type Ordering {
 pub fn Ordering.new(pipeline: Pipeline) -> Ordering {
   claim result.needs == pipeline.needs()
 
-  needs = pipeline.needs()
+  of_needs(pipeline.needs())
+}
+
+fn of_needs(take needs: List<List<JobId>>) -> Ordering {
   earlier = ancestors(needs)
   var later = List.filled(needs.size, BitSet.new())
   for job, others in earlier {
@@ -104,3 +107,25 @@ pub fn Ordering.new(pipeline: Pipeline) -> Ordering {
 }
 
 pub fn Ordering.is_before(self, first: JobId, second: JobId) -> Bool { @earlier[second].has(first) }
+
+// Returns an ordering with a job for each group, in which one waits for another if all its jobs
+// wait for all of the other's. A group has to be listed after those that it waits for.
+pub fn Ordering.of_groups(self, groups: [List<JobId>]) -> Ordering {
+  var needs = List<List<JobId>>(), earlier = List<BitSet>()
+  for at, group in groups {
+    var direct = List<JobId>(), implied = BitSet.new()
+    for other in reverse 0..at {
+      if implied.has(other) { continue }
+      if groups[other].all(first => group.all(second => @is_before(first, second))) {
+        direct.push(other)
+        implied.add(other)
+        implied.add_all(earlier[other])
+      }
+    }
+
+    needs.push(direct.reversed())
+    earlier.push(implied)
+  }
+
+  of_needs(needs)
+}

@@ -1,9 +1,11 @@
 // A tangle is a set of jobs that splits neither into stages nor into lanes. Cutting it into stages
 // would invent waits, so it's cut into lanes, and the waits between those are left over.
+// The jobs here are units, so a whole shard fold counts as one.
 import bitset { BitSet }
 import ./ordering { Ordering, Wait }
-import ./pipeline { Job, JobId }
+import ./pipeline { JobId }
 import ./splits
+import ./units { Unit }
 
 // Jobs in groups that can be merged. Each group is named by one of its jobs.
 type Groups { names: Map<JobId, JobId>, members: Map<JobId, BitSet> }
@@ -50,7 +52,7 @@ pub fn strategies() -> List<Strategy> {
 
 // Cuts a tangle into two or more lanes. Lanes grow along the waits, the most important first, for
 // as long as they don't become tangles themselves.
-pub fn cut(jobs: [Job], order: Ordering, tangle: BitSet, strategy: Strategy) -> List<BitSet> {
+pub fn cut(jobs: [Unit], order: Ordering, tangle: BitSet, strategy: Strategy) -> List<BitSet> {
   ranked =
     waits_within(order, tangle).map(wait => (strategy.priority.rank(order, tangle, wait), wait))
   waits = ranked.sorted_by(((rank, _)) => rank).map(((_, wait)) => wait)
@@ -86,14 +88,14 @@ fn splits_cleanly(order: Ordering, jobs: BitSet) -> Bool {
   splits.lanes(order, jobs).all(lane => lane.count() == 1 or has_stages(order, lane))
 }
 
-fn is_in_chain(jobs: [Job], wait: Wait) -> Bool {
+fn is_in_chain(jobs: [Unit], wait: Wait) -> Bool {
   jobs[wait.from].platform is not none and jobs[wait.from].platform == jobs[wait.to].platform
 }
 
-fn Start.groups(self, jobs: [Job], tangle: [JobId], waits: [Wait]) -> Groups {
+fn Start.groups(self, jobs: [Unit], tangle: [JobId], waits: [Wait]) -> Groups {
   var groups = Groups(tangle)
   if @keeps_steps {
-    for _, variants in tangle.group_by(id => jobs[id].step) {
+    for _, variants in tangle.group_by(id => jobs[id].kind) {
       for id in variants { groups.merge(variants[0], id) }
     }
   }

@@ -40,3 +40,8 @@ test "a step that waits for every platform's build and for its own test folds on
   expect untangled("key {chains.join(" ")}").0
     == "([a.w+a.x+a.y+a.z b.w+b.x+b.y+b.z c.w+c.x+c.y+c.z] | key)"
 }
+
+test "a shard fold stays whole, though other jobs are tied to just one of its steps" {
+  expect untangled("key a:1 a:2 b:1<a:1,key b:2<a:2,key stats<a:1,a:2")
+    == ("(<a:1+a:2 b:1+b:2> | key | stats)", 2)
+}

@@ -74,10 +74,12 @@ pub fn Block.map_cards(self, change: fn(Card) -> Card) -> Block {
   }
 }
 
+// Returns the folds of both kinds, each before those inside it.
 pub fn Block.folds(self) -> List<Block> {
   match self {
-    :card(_) | :shard_fold(_) => []
-    :fold(_) => [self]
+    :card(_) => []
+    :shard_fold(_) => [self]
+    :fold(inner) => [self] + inner.folds()
     :series(parts) | :parallel(parts) => parts.flat_map(part => part.folds())
   }
 }

@@ -1,4 +1,4 @@
-import ./samples { random_release, sketch }
+import ./samples { random_release, sharded_release, sketch }
 
 fn placed(text: Str) -> Text {
   release = sketch(text)
@@ -22,7 +22,7 @@ test "an extra arrow moves its target to the right, unless it closes a loop" {
 }
 
 test "no two cards share a cell" (seed: u32) {
-  release = random_release(seed)
+  release = each(random_release(seed), sharded_release(seed))
   grid = Grid(release.jobs, Diagram(release))
   expect Set.of(grid.cells).size == grid.cards.size
   expect grid.cells.all(cell => cell.row < grid.rows and cell.column < grid.columns)

@@ -16,6 +16,7 @@ pub const small_font = 11
 pub const dot_radius = 7
 pub const track_pitch = 8
 pub const frame_padding = 8
+const shard_frame_padding = 6  // on both sides of its edge
 const dot_pitch = 19
 const dot_row_height = 30
 const dot_margin = 24  // Room on each side of a row of dots, for arrows to and from the whole card.
@@ -24,6 +25,7 @@ const tag_font = 9
 // If a shard is longer than this, the dots are numbered, and a caption explains.
 const longest_tag = 4
 const tray_gap = 6
+const tray_headroom = 20  // Room for the platform's name.
 const tray_footroom = 14  // Room for the head of an arrow that touches a batch.
 
 pub data Point { x: Int, y: Int }
@@ -47,8 +49,15 @@ pub data Tile {
 // The box around one platform's batch, on a card that has several.
 pub data Tray { platform: Text, rect: Rect }
 
-// The outline of a fold, and the lines of text that say which platform each dot stands for.
-pub data Frame { rect: Rect, caption: List<Text> }
+// What the chains of a fold differ by.
+pub type Axis = platform | shard
+
+fn axis_of(fold: Block) -> Axis {
+  if fold is :shard_fold(_) { :shard } else { :platform }
+}
+
+// The outline of a fold, and the lines of text that say what each dot stands for.
+pub data Frame { axis: Axis, rect: Rect, caption: List<Text> }
 
 pub data Layout {
   grid: Grid,
@@ -78,11 +87,17 @@ pub fn Layout.new(jobs: [Job], diagram: Diagram) -> Layout {
   // Captions wrap to the columns, and then decide how much room their rows need above them.
   (columns, width) = spread(widths, column => gutter_width(routes, column))
   folds = diagram.root.folds()
-  captions = folds.map(fold => caption(jobs, fold, extent_of(grid, columns, fold).size()))
+  captions = folds.map(fold => caption(jobs, fold, caption_width(grid, columns, fold)))
   var headroom = List.filled(grid.rows + 1, 0)
-  for at, fold in folds {
-    row = grid.cell(fold.cards()[0]).row
-    headroom[row] = max(headroom[row], caption_height(captions[at]))
+  inner_counts = folds.map(fold => fold.folds().size - 1)
+  top_rows = folds.map(fold => grid.cell(fold.cards()[0]).row)
+  for at, row in top_rows {
+    own = caption_height(captions[at])
+    headroom[row] = max(headroom[row], own)
+    for inner in at + 1..=at + inner_counts[at] {
+      if top_rows[inner] != row { continue }
+      headroom[row] = max(headroom[row], own + caption_height(captions[inner]))
+    }
   }
 
   (rows, height) = spread(heights, row => gap_above(routes, row) + headroom[row])
@@ -91,12 +106,18 @@ pub fn Layout.new(jobs: [Job], diagram: Diagram) -> Layout {
     tile(jobs, card, columns[cell.column], rows[cell.row].start)
   })
 
-  frames = List.filled_by(folds.size, at => {
-    frame(folds[at].cards().map(card => tiles[grid.index.card_of(card[0])].rect), captions[at])
-  })
+  // A frame goes around those of the folds inside it, which come just after it in the list.
+  var frames = List<Frame>()
+  for at, fold in reverse folds {
+    cards = fold.cards().map(card => tiles[grid.index.card_of(card[0])].rect)
+    frames.push(frame(axis_of(fold), cards, frames.last_items(inner_counts[at]), captions[at]))
+  }
 
+  frames.reverse()
   Layout { grid, routes, columns, rows, tiles, frames, size: Point { x: width, y: height } }
 }
+
+pub fn Layout.has_frame(self, axis: Axis) -> Bool { @frames.any(each => each.axis == axis) }
 
 // Lines things up with a gap before each and after the last, and returns the total length too.
 fn spread(sizes: [Int], gap_before: fn(Size) -> Int) -> (List<Extent>, Int) {
@@ -154,13 +175,16 @@ fn Spacing.size(self) -> Point {
   height = @tags.size.ceil_div(@per_row) * dot_row_height
   Point {
     x: @groups * (@group_width + tray_gap) - tray_gap,
-    y: if @groups > 1 { line_height + height + tray_footroom } else { height },
+    y: if @groups > 1 { tray_headroom + height + tray_footroom } else { height },
   }
 }
 
 fn shard_tags(shards: [Text]) -> List<Text> {
-  are_short = shards.all(shard => unicode.display_width(shard) <= longest_tag)
-  if are_short { shards } else { numbers(shards.size) }
+  if fit_as_tags(shards) { shards } else { numbers(shards.size) }
+}
+
+fn fit_as_tags(shards: [Text]) -> Bool {
+  shards.all(shard => unicode.display_width(shard) <= longest_tag)
 }
 
 fn numbers(count: Size) -> List<Text> { List.filled_by(count, at => "{at + 1}") }
@@ -180,7 +204,10 @@ fn card_size(jobs: [Job], card: Card) -> Point {
   dots = Spacing(jobs, card).size()
   width = max(width, dots.x + 2 * dot_margin)
   width = max(width, failure_width(label))
-  width = max(width, widest(caption_entries(jobs, card), small_font))
+  for axis in Axis.all {
+    width = max(width, widest(caption_entries(jobs, card, axis), small_font))
+  }
+
   failure_lines = label.failures.size.ceil_div(failures_per_line(jobs, card, label))
   Point { x: width, y: title_height + failure_lines * line_height + dots.y }
 }
@@ -225,7 +252,7 @@ fn Tile.add_dots(edit self, jobs: [Job]) {
     if spacing.groups > 1 {
       down = Extent { start: top, end: @rect.down.end - tray_footroom }
       @trays.push(Tray { platform: platforms[group], rect: Rect { across, down } })
-      first.y += line_height + 2
+      first.y += tray_headroom
     }
 
     pitch = Point { x: spacing.pitch, y: dot_row_height }
@@ -243,27 +270,51 @@ fn in_rows(count: Size, per_row: Int, first: Point, pitch: Point) -> List<Point>
   })
 }
 
-fn caption_entries(jobs: [Job], card: Card) -> List<Text> {
-  if blocks.batches(jobs, card).size == 1 { return [] }
-  platforms = labels.platforms(jobs, card)
-  List.filled_by(platforms.size, at => "{at + 1}:{platforms[at]}")
+fn caption_entries(jobs: [Job], card: Card, axis: Axis) -> List<Text> {
+  match axis {
+    :platform if blocks.batches(jobs, card).size > 1 => numbered(labels.platforms(jobs, card))
+    :shard if blocks.is_batched(jobs, card) => {
+      shards = labels.shards(jobs, card)
+      if fit_as_tags(shards) { ["{shards.size} shards"] } else { numbered(shards) }
+    }
+    else => []
+  }
+}
+
+fn numbered(names: [Text]) -> List<Text> {
+  List.filled_by(names.size, at => "{at + 1}:{names[at]}")
+}
+
+// A list of shards can be long, so it keeps to one column, where no arrow crosses it.
+fn caption_width(grid: Grid, columns: [Extent], fold: Block) -> Int {
+  match axis_of(fold) {
+    :platform => extent_of(grid, columns, fold).size()
+    :shard => columns[grid.columns_of(fold).0].size()
+  }
 }
 
 fn caption(jobs: [Job], fold: Block, width: Int) -> List<Text> {
-  text = caption_entries(jobs, fold.cards()[0]).join(" ")
+  text = caption_entries(jobs, fold.cards()[0], axis_of(fold)).join(" ")
   wrapping.at_spaces(text, F64(width), line => F64(text_width(line, small_font)))
 }
 
 fn caption_height(lines: [Text]) -> Int { lines.size * line_height + frame_padding }
 
-fn frame(cards: [Rect], lines: [Text]) -> Frame {
+fn frame(axis: Axis, cards: [Rect], inner: [Frame], lines: [Text]) -> Frame {
   var rect = cards[0]
-  rect.down.start -= caption_height(lines)
   for card in cards {
-    rect.across.start = min(rect.across.start, card.across.start - frame_padding)
-    rect.across.end = max(rect.across.end, card.across.end + frame_padding)
-    rect.down.end = max(rect.down.end, card.down.end + frame_padding)
+    rect.surround(card, if axis == :shard { shard_frame_padding } else { frame_padding })
   }
 
-  Frame { rect, caption: lines }
+  for each in inner { rect.surround(each.rect, shard_frame_padding) }
+  rect.down.start -= caption_height(lines)
+  Frame { axis, rect, caption: lines }
+}
+
+// The top gets no padding, since a caption goes there.
+fn Rect.surround(edit self, other: Rect, padding: Int) {
+  @across.start = min(@across.start, other.across.start - padding)
+  @across.end = max(@across.end, other.across.end + padding)
+  @down.start = min(@down.start, other.down.start)
+  @down.end = max(@down.end, other.down.end + padding)
 }

@@ -1,4 +1,4 @@
-import ./samples { random_release, sketch }
+import ./samples { random_release, sharded_release, sketch }
 
 fn overlap(a: Rect, b: Rect) -> Bool {
   a.across.start < b.across.end
@@ -8,7 +8,7 @@ fn overlap(a: Rect, b: Rect) -> Bool {
 }
 
 test "cards and frames keep apart, and a frame holds just its own fold" (seed: u32) {
-  release = random_release(seed)
+  release = each(random_release(seed), sharded_release(seed))
   drawn = Diagram(release)
   layout = Layout(release.jobs, drawn)
   for each in layout.tiles {
@@ -18,13 +18,31 @@ test "cards and frames keep apart, and a frame holds just its own fold" (seed: u
     )
   }
 
-  for at, fold in drawn.root.folds() {
+  folds = drawn.root.folds()
+  for at, fold in folds {
     rect = layout.frames[at].rect
-    expect layout.frames.count(other => overlap(rect, other.rect)) == 1
+    for other, outer in layout.frames[..at] {
+      if folds[other].folds().has(fold) {
+        expect outer.rect.across.start < rect.across.start
+          and rect.across.end < outer.rect.across.end
+        expect outer.rect.down.start + outer.caption.size * line_height < rect.down.start
+        expect rect.down.end < outer.rect.down.end
+      } else {
+        expect not overlap(rect, outer.rect)
+      }
+    }
+
     expect layout.tiles.filter(each => overlap(rect, each.rect)).map(each => each.card)
       == fold.cards()
     expect rect.down.start > 0 and rect.down.end < layout.size.y and rect.across.end < layout.size.x
   }
+}
+
+test "long shards are numbered, and their caption wraps" {
+  release = sketch("a:pt-BR a:de a:zh-Hant")
+  layout = Layout(release.jobs, Diagram(release))
+  expect layout.tiles[0].tags == ["1", "2", "3"]
+  expect layout.frames[0].caption == ["1:de 2:pt-BR", "3:zh-Hant"]
 }
 
 test "a caption wraps to its frame" {

@@ -88,10 +88,18 @@ pub fn arrow(page: Layout, route: Route) -> Line {
   line + [Point { ..corner, x: end.x }, end]
 }
 
-// Arrows come in on the left of a dot or a card, and leave on its right.
+// Arrows come in on the left of a dot, a tray or a card, and leave on its right.
 fn anchor_point(page: Layout, anchor: Anchor) -> Point {
   tile = page.tiles[anchor.card]
-  if anchor.dot is some(at) {
+  if anchor.batch is some(at) {
+    if not tile.trays.is_empty() {
+      tray = tile.trays[at].rect
+      return Point {
+        x: tray.across.middle() + if anchor.is_incoming { -8 } else { 8 },
+        y: tray.down.end,
+      }
+    }
+
     dot = tile.dots[at]
     return Point {
       x: if anchor.is_incoming { dot.x - 3 } else { dot.x + 3 },

@@ -1,6 +1,6 @@
 import ./diagram { Diagram }
 import ./layout { Extent, Rect, Tile }
-import ./samples { random_release, sketch }
+import ./samples { random_release, sharded_release, sketch }
 
 fn between(a: Int, b: Int) -> Extent { Extent { start: min(a, b), end: max(a, b) } }
 
@@ -13,13 +13,18 @@ fn segments(line: Line) -> List<Rect> {
 
 fn cuts(a: Extent, b: Extent) -> Bool { a.start < b.end and b.start < a.end }
 
-// A line may only enter a card by going straight down from one of its dots.
+// A line may only enter a card by going straight down from one of its dots or trays.
 fn crosses(piece: Rect, tile: Tile) -> Bool {
   is_from_dot = piece.across.size() == 0 and tile.dots.any(dot => {
     (piece.across.start - dot.x).abs() == 3 and piece.down.start == dot.y + layout.dot_radius + 1
   })
 
-  cuts(piece.across, tile.rect.across) and cuts(piece.down, tile.rect.down) and not is_from_dot
+  is_from_tray = piece.across.size() == 0 and tile.trays.any(tray => {
+    cuts(piece.across, tray.rect.across) and piece.down.start == tray.rect.down.end
+  })
+
+  may_enter = if tile.trays.is_empty() { is_from_dot } else { is_from_tray }
+  cuts(piece.across, tile.rect.across) and cuts(piece.down, tile.rect.down) and not may_enter
 }
 
 fn run_together(first: Line, second: Line) -> Bool {
@@ -30,7 +35,7 @@ fn run_together(first: Line, second: Line) -> Bool {
 }
 
 test "no line crosses a card, or runs along one that it has nothing to do with" (seed: u32) {
-  release = random_release(seed)
+  release = each(random_release(seed), sharded_release(seed))
   drawn = Diagram(release)
   page = Layout(release.jobs, drawn)
   all = rails(page, drawn.root) + page.routes.list.map(route => arrow(page, route))

@@ -5,8 +5,9 @@ import ./diagram { Diagram }
 import ./grid { Grid }
 import ./pipeline { JobId }
 
-// Where an arrow meets a card: at one of its dots, or else at the card as a whole.
-pub data Anchor { card: Size, dot: Size?, pairing: Pairing, is_incoming: Bool }
+// Where an arrow meets a card: at one of its batches, which may be a single dot, or else at the
+// card as a whole.
+pub data Anchor { card: Size, batch: Size?, pairing: Pairing, is_incoming: Bool }
 
 pub type Gap = channel(row: Size) | gutter(column: Size)
 pub data Track { gap: Gap, number: Size }
@@ -59,11 +60,14 @@ pub fn Routes.new(diagram: Diagram, grid: Grid) -> Routes {
   Routes { list, track_counts }
 }
 
-fn anchor_of(grid: Grid, jobs: [JobId], pairing: Pairing, is_incoming: Bool) -> Anchor {
-  card = grid.index.card_of(jobs[0])
-  is_one_of_many = jobs.size == 1 and grid.cards[card].size > 1
-  dot = if is_one_of_many { grid.cards[card].find(jobs[0]) } else { none }
-  Anchor { card, dot, pairing, is_incoming }
+fn anchor_of(grid: Grid, end: [JobId], pairing: Pairing, is_incoming: Bool) -> Anchor {
+  card = grid.index.card_of(end[0])
+  var anchor = Anchor { card, batch: none, pairing, is_incoming }
+  if pairing == :all_to_all and end.size < grid.cards[card].size {
+    anchor.batch = grid.cards[card].find(end[0]).map(at => at / end.size)
+  }
+
+  anchor
 }
 
 fn legs_between(grid: Grid, from: Anchor, to: Anchor) -> List<Leg> {

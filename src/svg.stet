@@ -3,7 +3,7 @@ import markup
 import ./blocks { Pairing }
 import ./diagram { Diagram }
 import ./labels
-import ./layout { Frame, Layout, Point, Rect, Tile, line_height, text_width, title_font }
+import ./layout { Axis, Frame, Layout, Point, Rect, Tile, line_height, text_width, title_font }
 import ./lines { Line }
 import ./pipeline { Job, Pipeline, Status }
 
@@ -23,21 +23,25 @@ table mark(status: Status) -> Str {
   :canceled => "m-2.5 2.5l5-5"
 }
 
-const frame_meaning = "each platform runs this part on its own"
+table frame_class(axis: Axis) -> Str {
+  :platform => "frame"
+  :shard    => "shard_frame"
+}
 
-table meaning(pairing: Pairing) -> Str {
-  :all_to_all   => "extra wait, on the dot or whole card it touches"
-  :per_platform => "extra wait, within each platform"
-  :per_shard    => panic("no arrow goes shard by shard")
+table meaning(pairing: Pairing, has_batches: Bool) -> Str {
+  :all_to_all   | false => "extra wait, on the dot or whole card it touches"
+  :all_to_all   | true  => "extra wait, on the dot, boxed batch or whole card it touches"
+  :per_platform | false => "extra wait, within each platform"
+  :per_platform | true  => "extra wait, on all the jobs within each platform"
+  :per_shard    | _     => panic("no arrow goes shard by shard")
 }
 
 pub fn render(pipeline: Pipeline, diagram: Diagram) -> Text {
   page = Layout(pipeline.jobs, diagram)
-  (head, head_size) = header(pipeline, diagram)
+  (head, head_size) = header(pipeline, diagram, page)
   width = max(page.size.x, head_size.x)
   height = head_size.y + page.size.y + margin
-  has_batches = page.tiles.any(tile => blocks.is_batched(pipeline.jobs, tile.card))
-  styles: List<Html> = if has_batches { [style, shard_style] } else { [style] }
+  styles: List<Html> = if page.has_frame(:shard) { [style, shard_style] } else { [style] }
   document: Html = """
     <svg xmlns="http://www.w3.org/2000/svg" width="{width}" height="{height}" viewBox="0 0 {width} {height}">
     <title>{pipeline.title}</title>
@@ -53,7 +57,7 @@ pub fn render(pipeline: Pipeline, diagram: Diagram) -> Text {
 }
 
 // Returns the title and the key, and the room that they take.
-fn header(pipeline: Pipeline, diagram: Diagram) -> (List<Html>, Point) {
+fn header(pipeline: Pipeline, diagram: Diagram, page: Layout) -> (List<Html>, Point) {
   var parts: List<Html> = [text("heading", margin, 38, pipeline.title)]
   total = pipeline.jobs.size.with_noun("job", "jobs")
   var x = margin + text_width(total, title_font), y = 62
@@ -70,26 +74,29 @@ fn header(pipeline: Pipeline, diagram: Diagram) -> (List<Html>, Point) {
   }
 
   var right = max(x, margin + text_width(pipeline.title, heading_font))
-  if not diagram.root.folds().is_empty() {
+  for axis in Axis.all.filter(each => page.has_frame(each)) {
     y += 20
-    parts.push("<rect class='frame' x='{margin}' y='{y - 11}' width='30' height='14' rx='4'/>")
-    parts.push(text("key", margin + 38, y, frame_meaning))
-    right = max(right, margin + 38 + text_width(frame_meaning, title_font))
+    words = "each {axis.name} runs this part on its own"
+    class = frame_class(axis)
+    parts.push("<rect class='{class}' x='{margin}' y='{y - 11}' width='30' height='14' rx='4'/>")
+    parts.push(text("key", margin + 38, y, words))
+    right = max(right, margin + 38 + text_width(words, title_font))
   }
 
   for pairing in Pairing.all.filter(each => diagram.arrows.any(arrow => arrow.pairing == each)) {
     y += 20
+    words = meaning(pairing, page.has_frame(:shard))
     parts.push("<path class='arrow {pairing.name}' d='M{margin} {y - 4}h24'/>")
     parts.push("<path class='arrowhead' d='M{margin + 30} {y - 4}l-7-3.5v7z'/>")
-    parts.push(text("key", margin + 38, y, meaning(pairing)))
-    right = max(right, margin + 38 + text_width(meaning(pairing), title_font))
+    parts.push(text("key", margin + 38, y, words))
+    right = max(right, margin + 38 + text_width(words, title_font))
   }
 
   (parts, Point { x: right + margin, y: y + 10 })
 }
 
 fn body(jobs: [Job], diagram: Diagram, page: Layout) -> List<Html> {
-  var parts = page.frames.map(frame => box("frame", frame.rect, 10))
+  var parts = page.frames.map(frame => box(frame_class(frame.axis), frame.rect, 10))
   for rail in lines.rails(page, diagram.root) {
     parts.push("<path class='rail' d='{rounded(rail)}'/>\n")
   }
@@ -117,8 +124,9 @@ fn body(jobs: [Job], diagram: Diagram, page: Layout) -> List<Html> {
 
 fn caption(frame: Frame) -> List<Html> {
   x = frame.rect.across.start + layout.frame_padding
+  class = if frame.axis == :shard { "shard_caption" } else { "caption" }
   List.filled_by(frame.caption.size, at => {
-    text("caption", x, frame.rect.down.start + (at + 1) * line_height, frame.caption[at])
+    text(class, x, frame.rect.down.start + (at + 1) * line_height, frame.caption[at])
   })
 }
 
@@ -142,7 +150,7 @@ fn card(jobs: [Job], tile: Tile) -> Html {
   for tray in tile.trays {
     parts.push(box("tray", tray.rect, 4))
     parts.push(
-      text("platform", tray.rect.across.middle(), tray.rect.down.start + 12, tray.platform)
+      text("platform", tray.rect.across.middle(), tray.rect.down.start + line_height, tray.platform)
     )
   }
 

@@ -1,7 +1,7 @@
-import ./samples { random_release }
+import ./samples { random_release, sharded_release }
 
 test "each job has one dot, and each failure is named in visible text" (seed: u32) {
-  release = random_release(seed)
+  release = each(random_release(seed), sharded_release(seed))
   picture = render(release, Diagram(release))
   expect picture.count("<circle") == release.jobs.size
   for job in release.jobs {

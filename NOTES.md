@@ -44,6 +44,7 @@
 - Platforms match whole words, ignoring ASCII case. Several in one name make one, as in linux-x64.
   There are no aliases, so `mac` isn't `macos`, and `linux-x64` isn't `x64-linux`.
 - A folded job whose name is just a platform, a shard or both has the step `*`.
+- In the picture, a single job's name is followed by any stated platform or shard that isn't in it.
 - The lane with the most jobs is on top, and a fold's dots are in alphabetical order of platform.
 - In an extra wait, and in the outline's lists of platforms, shards and failures, a name is quoted
   as in JSON if it has a comma, a `→`, a `"`, "(batch of" or "(each on its own platform)".

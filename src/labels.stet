@@ -31,6 +31,11 @@ pub fn of(jobs: [Job], card: Card) -> Label {
   Label { title: folded_title(jobs, card), dots, failures }
 }
 
+// Returns what the picture adds after a single job's name, so that its platform and shard show.
+pub fn aside(job: Job) -> Text? {
+  if job.unnamed.is_empty() { none } else { "[{list(job.unnamed)}]" }
+}
+
 fn folded_title(jobs: [Job], card: Card) -> Text {
   first = jobs[card[0]]
   if first.platform is some(platform) and card.all(id => jobs[id].platform == first.platform) {

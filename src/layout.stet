@@ -199,7 +199,10 @@ fn widest(texts: [Text], font_size: Int) -> Int {
 fn card_size(jobs: [Job], card: Card) -> Point {
   label = labels.of(jobs, card)
   var width = text_width(label.title, title_font) + 38
-  if card.size == 1 { return Point { x: width, y: title_height } }
+  if card is [only] {
+    if labels.aside(jobs[only]) is some(aside) { width += text_width(" {aside}", title_font) }
+    return Point { x: width, y: title_height }
+  }
 
   dots = Spacing(jobs, card).size()
   width = max(width, dots.x + 2 * dot_margin)

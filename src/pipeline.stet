@@ -25,6 +25,7 @@ pub data Job {
   step: Text,
   platform: Text?,
   shard: Text? = none,
+  unnamed: List<Text> = [],  // a stated platform or shard that the name doesn't show
   status: Status,
   needs: List<JobId>,
 }
@@ -118,6 +119,7 @@ pub fn Pipeline.new(source: Source, guess_shards: Bool = false) -> Pipeline {
       step: parts[at].step,
       platform: parts[at].platform,
       shard: parts[at].shard,
+      unnamed: parts[at].unnamed,
       status: entry.status,
       needs: Set.of(needs[at].map(need => ids[need])).keys().sorted(),
     }
@@ -126,7 +128,7 @@ pub fn Pipeline.new(source: Source, guess_shards: Bool = false) -> Pipeline {
   Pipeline { title: source.title, jobs }
 }
 
-data Parts { step: Text, platform: Text?, shard: Text?, spelling: Text }
+data Parts { step: Text, platform: Text?, shard: Text?, spelling: Text, unnamed: List<Text> = [] }
 
 // Takes what the entry states, and finds the rest in its name.
 fn Entry.parts(self, known: [Text], guess_shards: Bool) -> Parts {
@@ -141,8 +143,10 @@ fn Entry.parts(self, known: [Text], guess_shards: Bool) -> Parts {
     spelling: platforms.spelling(@name, sought),
   }
 
+  if found.platform is none { parts.unnamed.extend(stated) }
   if parts.shard is some(shard) {
     parts.step = platforms.without_shard(parts.step, shard)
+    if parts.step == found.step { parts.unnamed.push(shard) }
     parts.spelling = platforms.spelling(parts.spelling, [shard])
   }
 

@@ -140,7 +140,11 @@ fn card(jobs: [Job], tile: Tile) -> Html {
   if is_folded {
     parts.push(text("name centered", middle, baseline, label.title))
   } else {
-    parts.push(text("name", tile.dots[0].x + 13, baseline, label.title))
+    x = tile.dots[0].x + 13
+    parts.push(text("name", x, baseline, label.title))
+    if labels.aside(jobs[tile.card[0]]) is some(aside) {
+      parts.push(text("caption", x + text_width("{label.title} ", title_font), baseline, aside))
+    }
   }
 
   for at, name in label.failures {

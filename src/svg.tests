@@ -27,3 +27,18 @@ test "names can't add markup" {
   picture = render(release, Diagram(release))
   expect not picture.contains("<script") and picture.contains("&lt;script&gt;&amp;</text>")
 }
+
+// Returns what's written beside the name of a single job that has these fields.
+fn aside_of(fields: Str) -> Text {
+  release = pipeline.parse("\{\"jobs\": [\{{fields}}]}")
+  picture = render(release, Diagram(release))
+  (_, some(rest)) = picture.cut_text("'>[") else return ""
+  rest.cut(']').0
+}
+
+test aside_of {
+  `"name": "Xcode", "platform": "macOS", "shard": "de"`   => "macos, de"
+  `"name": "test-linux", "shard": "3"`                    => "3"
+  `"name": "test-ps5-3", "platform": "ps5", "shard": "3"` => ""
+  `"name": "test (linux, x64)"`                           => ""
+}

@@ -4,7 +4,8 @@ import bitset { BitSet }
 import ./batching
 import ./blocks { Block }
 import ./ordering { Ordering }
-import ./pipeline { Job }
+import ./pipeline { Job, JobId }
+import ./ranks
 
 // Units have the same `kind` if they have the same steps and shards, and so might share cards.
 pub data Unit { block: Block, platform: Text?, kind: Size }
@@ -16,23 +17,38 @@ pub data Units { list: List<Unit>, order: Ordering }
 pub fn Units.new(jobs: [Job], order: Ordering) -> Units {
   folds = batching.folds(jobs, order)
   singles = BitSet.of(folds.flat_map(fold => fold.jobs())).complement(jobs.size)
-  var all = singles.list().map(id => Block.card([id]))
-  if folds.is_empty() { return Units { list: classify(jobs, all), order } }
+  cards = singles.list().map(id => Block.card([id]))
+  if folds.is_empty() { return Units { list: classify(jobs, cards), order } }
 
-  all.extend(folds)
-  all.sort_by_int(block => block.jobs().sorted()[0])
+  all = numbered(jobs, order, cards + folds)
+  Units { list: classify(jobs, all), order: order.of_groups(all.map(block => leaders(block))) }
+}
 
-  // All of a batch has the same outside waits, so its first job stands for it.
-  groups = all.map(block => block.cards().map(card => card[0]))
-  Units { list: classify(jobs, all), order: order.of_groups(groups) }
+// All of a batch has the same outside waits, so its first job stands for it.
+fn leaders(block: Block) -> List<JobId> { block.cards().map(card => card[0]).sorted() }
+
+// Puts units in the order of their first jobs, but goes by rank where only shards tell those apart.
+fn numbered(jobs: [Job], order: Ordering, take all: List<Block>) -> List<Block> {
+  all.sort_by_int(block => leaders(block)[0])
+  runs = all.chunks_by(block => {
+    id = leaders(block)[0]
+    (jobs[id].step, jobs[id].platform, if jobs[id].shard is none { id } else { -1 })
+  })
+
+  // Going by the count of earlier cards first keeps each unit after those that it waits for.
+  ranked = ranks.of(jobs, order, all)
+  among = BitSet.of(ranked.keys())
+  runs.list().flat_map(run => run.sorted_by(block => {
+    id = leaders(block)[0]
+    (order.earlier[id].count_shared(among), ranked.get(id) else panic("each card has a rank"))
+  }))
 }
 
 fn classify(jobs: [Job], all: [Block]) -> List<Unit> {
-  var kinds = Map<List<(Text, List<Text>)>, Size>()
+  var kinds = Map<List<ranks.Work>, Size>()
   all.map(block => {
     cards = block.cards()
-    work = cards.map(card => ("{jobs[card[0]].step}", card.filter_map(id => jobs[id].shard)))
-    kind = kinds.get_or_insert(work.sorted(), kinds.size)
+    kind = kinds.get_or_insert(cards.map(card => ranks.work_of(jobs, card)).sorted(), kinds.size)
     Unit { block, platform: jobs[cards[0][0]].platform, kind }
   })
 }

@@ -86,13 +86,31 @@ fn are_in_order(jobs: [Job], order: Ordering, stages: [Block], pairing: Pairing)
   }
 
   cards = stages.map(stage => stage.cards())
+  is_by_place = pairs_by_place(jobs, pairing, cards)
   every j in 0..cards.size {
     every i in 0..j {
-      cards[i].all(
-        source => cards[j].all(target => is_real_line(jobs, order, pairing, source, target))
-      )
+      cards[i].all(source => cards[j].all(target => if is_by_place {
+        is_real_by_place(order, source, target)
+      } else {
+        is_real_line(jobs, order, pairing, source, target)
+      }))
     }
   }
+}
+
+// Whether a line between any of these cards pairs only jobs in the same place. That holds in most
+// folds, and saves comparing the platforms of every two jobs.
+fn pairs_by_place(jobs: [Job], pairing: Pairing, stages: [List<Card>]) -> Bool {
+  [[first, ..], ..] = stages else return false
+  pairing != :all_to_all
+    and stages.all(cards => cards.all(card => has_same_places(jobs, card, first)))
+    and every i, a in first {
+      every j, b in first { i == j or not pairing.pairs(jobs, a, b) }
+    }
+}
+
+fn is_real_by_place(order: Ordering, sources: [JobId], targets: [JobId]) -> Bool {
+  every at, from in sources { order.is_before(from, targets[at]) }
 }
 
 pub fn is_real_line(
@@ -152,36 +170,59 @@ fn is_one_step(jobs: [Job], card: Card) -> Bool {
     }
 }
 
-// Whether two cards, whose batches have these sizes, have the same platforms in the same order, and
-// the same waits from one to the other within each platform as within the first.
+// Whether two cards, whose batches have these sizes, have the same waits from one to the other on
+// each of `count` platforms as on the first.
 spec fn lined_up(
-  jobs: [Job],
   needs: [List<JobId>],
+  count: Int,
   a: Card,
   a_size: Int,
   b: Card,
   b_size: Int,
 ) -> Bool {
-  a_size > 0 and every i in 0..a.size {
+  every i in 0..a_size {
     every j in 0..b_size {
-      peer = i / a_size * b_size + j
-      j <= peer < b.size
-        and same_platform(jobs, a[i], b[peer])
-        and waits_for(needs, a[i], b[peer]) == waits_for(needs, a[i % a_size], b[j])
+      every nth in 1..count {
+        i <= nth * a_size + i < a.size
+          and j <= nth * b_size + j < b.size
+          and waits_for(needs, a[nth * a_size + i], b[nth * b_size + j])
+            == waits_for(needs, a[i], b[j])
+      }
     }
   }
 }
 
-fn is_lined_up(jobs: [Job], order: Ordering, a: Card, a_size: Int, b: Card, b_size: Int) -> Bool {
-  claim result == lined_up(jobs, order.needs, a, a_size, b, b_size)
+fn is_lined_up(order: Ordering, count: Int, a: Card, a_size: Int, b: Card, b_size: Int) -> Bool {
+  claim result == lined_up(order.needs, count, a, a_size, b, b_size)
 
-  a_size > 0 and every i in 0..a.size {
+  every i in 0..a_size {
     every j in 0..b_size {
-      peer = i / a_size * b_size + j
-      j <= peer < b.size
-        and jobs[a[i]].platform == jobs[b[peer]].platform
-        and order.is_before(b[peer], a[i]) == order.is_before(b[j], a[i % a_size])
+      every nth in 1..count {
+        i <= nth * a_size + i < a.size
+          and j <= nth * b_size + j < b.size
+          and order.is_before(b[nth * b_size + j], a[nth * a_size + i])
+            == order.is_before(b[j], a[i])
+      }
     }
+  }
+}
+
+// Whether two cards have batches on the same platforms, in the same order.
+spec fn same_platforms(jobs: [Job], a: Card, b: Card) -> Bool {
+  (a_size, b_size) = (batch_size(jobs, a), batch_size(jobs, b))
+  a.size / a_size == b.size / b_size and every i in 0..a.size {
+    peer = i / a_size * b_size
+    0 <= peer < b.size and same_platform(jobs, a[i], b[peer])
+  }
+}
+
+fn has_same_platforms(jobs: [Job], a: Card, b: Card) -> Bool {
+  claim result == same_platforms(jobs, a, b)
+
+  (a_size, b_size) = (count_batch(jobs, a), count_batch(jobs, b))
+  a.size / a_size == b.size / b_size and every i in 0..a.size {
+    peer = i / a_size * b_size
+    0 <= peer < b.size and jobs[a[i]].platform == jobs[b[peer]].platform
   }
 }
 
@@ -189,11 +230,13 @@ fn is_lined_up(jobs: [Job], order: Ordering, a: Card, a_size: Int, b: Card, b_si
 // steps and batches in the same order.
 spec fn matching_platforms(jobs: [Job], needs: [List<JobId>], cards: [Card]) -> Bool {
   every a in cards {
+    size = batch_size(jobs, a)
     one_step(jobs, a)
-      and batch_size(jobs, a) < a.size
+      and size < a.size
       and every id in a { jobs[id].platform is not none }
+      and same_platforms(jobs, a, cards[0])
       and every b in cards {
-        lined_up(jobs, needs, a, batch_size(jobs, a), b, batch_size(jobs, b))
+        lined_up(needs, a.size / size, a, size, b, batch_size(jobs, b))
       }
   }
 }
@@ -203,10 +246,12 @@ fn has_matching_platforms(jobs: [Job], order: Ordering, cards: [Card]) -> Bool {
 
   sizes = cards.map(card => count_batch(jobs, card))
   every i, a in cards {
+    count = a.size / sizes[i]
     is_one_step(jobs, a)
       and sizes[i] < a.size
       and a.all(id => jobs[id].platform is not none)
-      and every j, b in cards { is_lined_up(jobs, order, a, sizes[i], b, sizes[j]) }
+      and has_same_platforms(jobs, a, cards[0])
+      and every j, b in cards { is_lined_up(order, count, a, sizes[i], b, sizes[j]) }
   }
 }
 

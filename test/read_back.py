@@ -4,6 +4,7 @@ by where its lines start and end. The ordering that it shows has to be the pipel
 the one in the outline that --text prints."""
 import graphlib
 import json
+import math
 import os
 import random
 import re
@@ -16,7 +17,7 @@ STATUSES = ["passed", "failed", "running", "pending", "skipped", "canceled"]
 SYMBOLS = dict(zip("✓✗▶○–⊘", STATUSES))
 
 # A block of an outline that's being read. `parts` has the jobs in each of its stages or lanes.
-Block = namedtuple("Block", "is_series platforms parts")
+Block = namedtuple("Block", "is_series platforms shards parts")
 
 
 def closure(needs):
@@ -44,18 +45,57 @@ def ends(path):
     return tuple(numbers[:2]), tuple(numbers[-2:])
 
 
+# A job is named step-platform:shard, and may have no platform or no shard.
 def platform(name):
-    return name.partition("-")[2]
+    return name.partition(":")[0].partition("-")[2]
+
+
+def shard(name):
+    return name.partition(":")[2]
+
+
+def job_name(step, platform, shard):
+    return step + (platform and f"-{platform}") + (shard and f":{shard}")
+
+
+def folded_name(title, platform, shard):
+    """Whichever of the two the folds don't give may be in the title."""
+    step, _, shared = title.removesuffix("]").partition(" [")
+    return job_name(step, platform or shared, shard or shared)
 
 
 def texts(parent, name):
     return [each.text for each in of_class(parent, name)]
 
 
+def placed(parent, name):
+    return [((int(t.get("x")), int(t.get("y"))), t.text) for t in of_class(parent, name)]
+
+
+def read_frames(parent, frame_class, caption_class):
+    """Returns each frame's box, and the words of its caption."""
+    lines = placed(parent, caption_class)
+    boxes = map(bounds, of_class(parent, frame_class))
+    return [(box, " ".join(text for at, text in lines if holds(box, at)).split()) for box in boxes]
+
+
+def caption_at(frames, point):
+    around = [words for box, words in frames if holds(box, point)]
+    assert len(around) <= 1, point
+    return around[0] if around else []
+
+
+def legend(caption):
+    """Reads a caption such as 1:ios 2:macos."""
+    entries = [word.split(":") for word in caption]
+    assert [number for number, _ in entries] == [str(at + 1) for at in range(len(entries))]
+    return dict(entries)
+
+
 def read_cards(diagram, statuses):
-    """Returns each card's box and dots, after checking what the card and its frame say."""
-    frames = [bounds(frame) for frame in of_class(diagram, "frame")]
-    captions = [((int(t.get("x")), int(t.get("y"))), t.text) for t in of_class(diagram, "caption")]
+    """Returns each card's box, dots and trays, after checking what the card and its frames say."""
+    platform_frames = read_frames(diagram, "frame", "caption")
+    shard_frames = read_frames(diagram, "shard_frame", "shard_caption")
     cards = []
     for group in diagram.findall("{*}g[{*}rect]"):
         box, dots = bounds(group.find("{*}rect")), []
@@ -64,42 +104,59 @@ def read_cards(diagram, statuses):
             assert circle.get("class") == statuses[name], name
             if statuses[name] == "failed":
                 assert name in [text.text for text in group.findall("{*}text")], name
-            dots.append((name, int(circle.get("cx"))))
+            dots.append((name, (int(circle.get("cx")), int(circle.get("cy")))))
 
-        # Without hovering, a dot is known by its card's title and by the number above it.
-        is_folded = len(dots) > 1
-        for name, _ in dots:
-            assert texts(group, "name") == [name.partition("-")[0] if is_folded else name], name
-        if is_folded:
-            numbers = [(each.text, int(each.get("x"))) for each in of_class(group, "number")]
-            assert numbers == [(str(at), x) for at, (_, x) in enumerate(dots, 1)], dots
-            assert all(right - left >= 14 for (_, left), (_, right) in zip(dots, dots[1:])), dots
-            assert texts(group, "failure") == [job for job, _ in dots if statuses[job] == "failed"]
+        [title], names = texts(group, "name"), [name for name, _ in dots]
+        trays = read_frames(group, "tray", "platform")
+        cards.append((box, dots, [tray for tray, _ in trays]))
+        platforms = legend(caption_at(platform_frames, box[:2]))
+        shards = caption_at(shard_frames, box[:2])
+        if len(dots) == 1:
+            assert names == [title] and not platforms and not shards, title
+            continue
 
-        around = [frame for frame in frames if holds(frame, box[:2])]
-        assert len(around) == is_folded, dots
-        for frame in around:
-            caption = " ".join(text for point, text in captions if holds(frame, point)).split()
-            assert caption == [f"{at}:{platform(name)}" for at, (name, _) in enumerate(dots, 1)]
-        cards.append((box, dots))
+        # Without hovering, a dot is known by its card's title, its tray and the tag above it.
+        tags = dict(placed(group, "number"))
+        assert list(tags) == [(x, y - 10) for _, (x, y) in dots], title
+        assert shards or list(tags.values()) == list(platforms), title
+        shard_of = {} if shards[1:] == ["shards"] else legend(shards)
+        for name, (x, y) in dots:
+            tag = tags[x, y - 10]
+            if shards:
+                place = "".join(caption_at(trays, (x, y))), shard_of[tag] if shard_of else tag
+            else:
+                place = platforms[tag], ""
+            assert name == folded_name(title, *place) and holds(box, (x, y)), name
 
-    assert sorted(name for _, dots in cards for name, _ in dots) == sorted(statuses)
+        assert all(math.dist(a, b) >= 14 for (_, a), (_, b) in zip(dots, dots[1:])), title
+        assert texts(group, "failure") == [job for job in names if statuses[job] == "failed"]
+
+    assert sorted(name for _, dots, _ in cards for name, _ in dots) == sorted(statuses)
     return cards
 
 
-def connect(needs, sources, targets, is_per_platform):
+def connect(needs, sources, targets, is_per_platform, is_per_shard=False):
+    def lane(name):
+        return is_per_platform and platform(name), is_per_shard and shard(name)
+
+    lanes = defaultdict(set)
+    for source in sources:
+        lanes[lane(source)].add(source)
     for to in targets:
-        needs[to] |= {s for s in sources if not is_per_platform or platform(s) == platform(to)}
+        needs[to] |= lanes[lane(to)]
 
 
 def read_needs(diagram, cards):
-    needs = {name: set() for _, dots in cards for name, _ in dots}
+    needs = {name: set() for _, dots, _ in cards for name, _ in dots}
 
     def jobs_at(point):
-        for box, dots in cards:
+        for box, dots, trays in cards:
+            for tray in trays:
+                if holds(tray, point):
+                    return [name for name, center in dots if holds(tray, center)]
             if holds(box, point):
                 is_on_edge = point[0] in (box[0], box[2]) or point[1] == box[3]
-                return [name for name, x in dots if is_on_edge or abs(x - point[0]) < 7]
+                return [name for name, (x, _) in dots if is_on_edge or abs(x - point[0]) < 7]
         return []
 
     arriving, leaving = defaultdict(list), defaultdict(list)
@@ -107,9 +164,10 @@ def read_needs(diagram, cards):
         arriving[end] += jobs_at(start)
         leaving[start] += jobs_at(end)
 
-    frames = [bounds(frame) for frame in of_class(diagram, "frame")]
+    frames = [list(map(bounds, of_class(diagram, kind))) for kind in ("frame", "shard_frame")]
     for junction, sources in arriving.items():
-        connect(needs, sources, leaving[junction], any(holds(frame, junction) for frame in frames))
+        is_inside = [any(holds(frame, junction) for frame in kind) for kind in frames]
+        connect(needs, sources, leaving[junction], *is_inside)
 
     tips = [ends(head)[0] for head in of_class(diagram, "arrowhead")]
     for at, arrow in enumerate(of_class(diagram, "arrow")):
@@ -122,10 +180,13 @@ def read_needs(diagram, cards):
 def check_key(svg, diagram):
     """Without its line in the key, a frame or a dashed arrow would read as all to all."""
     parts = list(svg.find("{*}g[@id='header']"))
+    has_batches = of_class(diagram, "shard_frame")
+    batch, jobs = (", boxed batch", "on all the jobs ") if has_batches else ("", "")
     for kind, meaning in [
         ("frame", "each platform runs this part on its own"),
-        ("all_to_all", "extra wait, on the dot or whole card it touches"),
-        ("per_platform", "extra wait, within each platform"),
+        ("shard_frame", "each shard runs this part on its own"),
+        ("all_to_all", f"extra wait, on the dot{batch} or whole card it touches"),
+        ("per_platform", f"extra wait, {jobs}within each platform"),
     ]:
         swatches = [at for at, part in enumerate(parts) if of_class(part, kind)]
         words = [next(part.text for part in parts[at:] if part.text) for at in swatches]
@@ -138,33 +199,44 @@ def check_key(svg, diagram):
 def read_outline(text):
     """Returns the waits that an outline shows, and a name and a status for each of its dots."""
     tree, _, extra = text.partition("extra waits\n")
-    needs, dots, blocks = {}, [], []
+    needs, dots, blocks, batches = {}, [], [], {}
     for line in tree.splitlines()[1:]:
         words = line.lstrip("│├└─ ")
         del blocks[(len(line) - len(words)) // 3 :]
         platforms = blocks[-1].platforms if blocks else []
+        shards = blocks[-1].shards if blocks else []
         if blocks:
             blocks[-1].parts.append([])
 
         if words.startswith("on each of "):
             platforms = words.removeprefix("on each of ").removesuffix(", in order").split(", ")
+        if words.startswith("for each of "):
+            shards = words.removeprefix("for each of ").removesuffix(", in order").split(", ")
         if words[0] not in SYMBOLS:
-            blocks.append(Block(words.endswith("in order"), platforms, parts=[]))
+            blocks.append(Block(words.endswith("in order"), platforms, shards, parts=[]))
             continue
 
         symbols, _, title = words.partition("  FAILED: ")[0].partition(" ")
-        names = [f"{title}-{each}" for each in platforms] or [title]
+        names = [folded_name(title, on, at) for on in platforms or [""] for at in shards or [""]]
+        if shards:
+            assert all(len(batch) == len(shards) for batch in symbols.split("|")), line
+            symbols = symbols.replace("|", "")
         assert len(symbols) == len(names), line
         dots += zip(names, map(SYMBOLS.get, symbols))
+        for at in range(0, len(names), len(shards)) if shards else []:
+            batches[f"{names[at]} (batch of {len(shards)})"] = names[at : at + len(shards)]
         needs |= {name: set() for name in names}
         for block in blocks:
             block.parts[-1] += names
             if block.is_series and len(block.parts) > 1:
-                connect(needs, block.parts[-2], names, bool(block.platforms))
+                connect(needs, block.parts[-2], names, bool(block.platforms), bool(block.shards))
 
     for line in extra.splitlines():
         wait, note, _ = line.strip().partition(" (each on its own platform)")
-        sources, targets = (end.split(", ") for end in wait.split(" → "))
+        sources, targets = (
+            [job for name in end.split(", ") for job in batches.get(name, [name])]
+            for end in wait.split(" → ")
+        )
         connect(needs, sources, targets, bool(note))
     return needs, dots
 
@@ -178,6 +250,10 @@ def check(title, needs):
     print(title, flush=True)
     statuses = {name: random.choice(STATUSES) for name in needs}
     jobs = [{"name": name, "status": statuses[name], "needs": needs[name]} for name in needs]
+    for job in jobs:
+        if shard(job["name"]):
+            job["shard"] = shard(job["name"])
+
     picture = draw(jobs)
     svg = xml.fromstring(picture)
     diagram = svg.find("{*}g[@id='diagram']")
@@ -205,6 +281,28 @@ def release(step_count):
     return needs
 
 
+def sharded_release(step_count, shard_count):
+    """Steps that may run in numbered shards or in locales, with stray waits on a batch or a job."""
+    numbers = [str(at) for at in range(shard_count)]
+    kinds = [[""], numbers, [f"loc-{number}" for number in numbers]]
+    needs, steps, batches = {}, [], []
+    for step in range(step_count):
+        inputs = sum(random.sample(steps[-4:], min(len(steps), random.randint(1, 2))), [])
+        shards, is_per_shard = random.choice(kinds), random.random() < 0.8
+        steps.append([])
+        for own in PLATFORMS if random.random() < 0.8 else [""]:
+            usual = [job for job in inputs if not own or platform(job) in ("", own)]
+            chained = {job for job in usual if platform(job) == own and shard(job) in shards}
+            stray = random.choice(batches) if batches and random.random() < 0.08 else []
+            batches.append([job_name(f"s{step}", own, each) for each in shards])
+            for name in batches[-1]:
+                odd = [random.choice(list(needs))] if needs and random.random() < 0.003 else []
+                others = {job for job in chained if is_per_shard and shard(job) != shard(name)}
+                needs[name] = stray + odd + [job for job in usual if job not in others]
+            steps[-1] += batches[-1]
+    return needs
+
+
 def numbered(count, needs_of):
     return {f"j{job}": [f"j{need}" for need in needs_of(job) if need >= 0] for job in range(count)}
 
@@ -218,3 +316,6 @@ check("one long chain", numbered(1000, lambda job: [job - 1]))
 check("forks 500 deep", numbered(1000, lambda job: [(job - 1) // 2 * 2]))
 check("random waits", numbered(1000, lambda job: random.sample(range(job - 100, job), 3)))
 check("tangles within tangles", numbered(200, lambda job: [job - 2, job - 3]))
+
+for steps, shards in [(size, 3) for size in range(15)] * 3 + [(8, 40), (6, 100)]:
+    check(f"a release of {steps} steps with {shards} shards", sharded_release(steps, shards))

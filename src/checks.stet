@@ -67,8 +67,16 @@ pub fn is_real_block(jobs: [Job], order: Ordering, block: Block, pairing: Pairin
     :fold(inner) => is_real_block(jobs, order, inner, :per_platform)
     :shard_fold(inner) => is_real_block(jobs, order, inner, :per_shard)
     :parallel(lanes) => lanes.all(lane => is_real_block(jobs, order, lane, pairing))
-    :series(stages) => stages.all(stage => is_real_block(jobs, order, stage, pairing))
-      and are_in_order(jobs, order, stages, pairing)
+    :series(stages) => {
+      is_real = stages.all(stage => is_real_block(jobs, order, stage, pairing))
+        and are_in_order(jobs, order, stages, pairing)
+      prove if is_real {
+        every stage in stages { invents_nothing(jobs, order.needs, stage, pairing) }
+      }
+
+      prove if is_real { invents_nothing(jobs, order.needs, block, pairing) }
+      is_real
+    }
   }
 }
 
@@ -90,7 +98,7 @@ fn are_in_order(jobs: [Job], order: Ordering, stages: [Block], pairing: Pairing)
   every j in 0..cards.size {
     every i in 0..j {
       cards[i].all(source => cards[j].all(target => if is_by_place {
-        is_real_by_place(order, source, target)
+        is_real_by_place(jobs, order, pairing, source, target)
       } else {
         is_real_line(jobs, order, pairing, source, target)
       }))
@@ -98,18 +106,67 @@ fn are_in_order(jobs: [Job], order: Ordering, stages: [Block], pairing: Pairing)
   }
 }
 
-// Whether a line between any of these cards pairs only jobs in the same place. That holds in most
-// folds, and saves comparing the platforms of every two jobs.
-fn pairs_by_place(jobs: [Job], pairing: Pairing, stages: [List<Card>]) -> Bool {
-  [[first, ..], ..] = stages else return false
-  pairing != :all_to_all
-    and stages.all(cards => cards.all(card => has_same_places(jobs, card, first)))
-    and every i, a in first {
-      every j, b in first { i == j or not pairing.pairs(jobs, a, b) }
-    }
+// Whether a line between two cards pairs only jobs in the same place.
+spec fn by_place(jobs: [Job], pairing: Pairing, sources: [JobId], targets: [JobId]) -> Bool {
+  every i, from in sources {
+    every j, to in targets { i == j or not blocks.paired(jobs, pairing, from, to) }
+  }
 }
 
-fn is_real_by_place(order: Ordering, sources: [JobId], targets: [JobId]) -> Bool {
+// This holds in most folds, and saves comparing the platforms of every two jobs.
+fn pairs_by_place(jobs: [Job], pairing: Pairing, stages: [List<Card>]) -> Bool {
+  claim if result {
+    every i in 0..stages.size {
+      every j in 0..stages.size {
+        every source in stages[i] {
+          every target in stages[j] { by_place(jobs, pairing, source, target) }
+        }
+      }
+    }
+  }
+
+  [[first, ..], ..] = stages else return false
+  if pairing == :all_to_all { return false }
+  if not stages.all(cards => cards.all(card => has_same_places(jobs, card, first))) { return false }
+  are_apart = every i, a in first {
+    every j, b in first { i == j or not pairing.pairs(jobs, a, b) }
+  }
+
+  if not are_apart { return false }
+  prove every i in 0..stages.size {
+    every j in 0..stages.size {
+      every source in stages[i] {
+        every target in stages[j] { by_place(jobs, pairing, source, target) }
+      }
+    }
+  } by {
+    paired_like(jobs, pairing, first, source, target)
+  }
+
+  true
+}
+
+proof fn paired_like(jobs: [Job], pairing: Pairing, first: Card, source: Card, target: Card) {
+  require by_place(jobs, pairing, first, first)
+  require same_places(jobs, source, first), same_places(jobs, target, first)
+  claim by_place(jobs, pairing, source, target)
+}
+
+fn is_real_by_place(
+  jobs: [Job],
+  order: Ordering,
+  pairing: Pairing,
+  sources: [JobId],
+  targets: [JobId],
+) -> Bool {
+  claim if result and by_place(jobs, pairing, sources, targets) {
+    every from: Int, to: Int {
+      if blocks.links(jobs, pairing, sources, targets, from, to) {
+        waits_for(order.needs, to, from)
+      }
+    }
+  }
+
   every at, from in sources { order.is_before(from, targets[at]) }
 }
 
@@ -183,10 +240,7 @@ spec fn lined_up(
   every i in 0..a_size {
     every j in 0..b_size {
       every nth in 1..count {
-        i <= nth * a_size + i < a.size
-          and j <= nth * b_size + j < b.size
-          and waits_for(needs, a[nth * a_size + i], b[nth * b_size + j])
-            == waits_for(needs, a[i], b[j])
+        same_wait(needs, a, b, (i, j), (nth * a_size + i, nth * b_size + j))
       }
     }
   }
@@ -198,13 +252,31 @@ fn is_lined_up(order: Ordering, count: Int, a: Card, a_size: Int, b: Card, b_siz
   every i in 0..a_size {
     every j in 0..b_size {
       every nth in 1..count {
-        i <= nth * a_size + i < a.size
-          and j <= nth * b_size + j < b.size
-          and order.is_before(b[nth * b_size + j], a[nth * a_size + i])
-            == order.is_before(b[j], a[i])
+        is_same_wait(order, a, b, (i, j), (nth * a_size + i, nth * b_size + j))
       }
     }
   }
+}
+
+// Whether a's job waits for b's at both of these pairs of places, or at neither.
+spec fn same_wait(
+  needs: [List<JobId>],
+  a: Card,
+  b: Card,
+  one: (Int, Int),
+  other: (Int, Int),
+) -> Bool {
+  0 <= one.0 <= other.0 < a.size
+    and 0 <= one.1 <= other.1 < b.size
+    and waits_for(needs, a[one.0], b[one.1]) == waits_for(needs, a[other.0], b[other.1])
+}
+
+fn is_same_wait(order: Ordering, a: Card, b: Card, one: (Int, Int), other: (Int, Int)) -> Bool {
+  claim result == same_wait(order.needs, a, b, one, other)
+
+  0 <= one.0 <= other.0 < a.size
+    and 0 <= one.1 <= other.1 < b.size
+    and order.is_before(b[one.1], a[one.0]) == order.is_before(b[other.1], a[other.0])
 }
 
 // Whether two cards have batches on the same platforms, in the same order.

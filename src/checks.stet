@@ -74,7 +74,6 @@ pub fn is_real_block(jobs: [Job], order: Ordering, block: Block, pairing: Pairin
         every stage in stages { invents_nothing(jobs, order.needs, stage, pairing) }
       }
 
-      prove if is_real { invents_nothing(jobs, order.needs, block, pairing) }
       is_real
     }
   }

@@ -1,11 +1,12 @@
 # Notes
 
 ## Open questions
-- Should shards fold whose chains are tangled inside, as when each has `c` after `a` and `b`, and `d`
-  after just `b`? We say no: an arrow touches a whole batch, so it would invent waits between shards.
-  The alternative is a third kind of arrow, within each shard.
+- Should shards fold whose chains are tangled inside, as when each has `c` after `a` and `b`, and
+  `d` after just `b`? We say no: an arrow touches a whole batch, so it would invent waits between
+  shards. The alternative is a third kind of arrow, within each shard.
 - Do chains run side by side if an outside job waits for each one's first step, and each one's last
-  step waits for that job? We say no, since each shard then waits for the others, so they don't fold.
+  step waits for that job? We say no, since each shard then waits for the others, so they don't
+  fold.
 - Does case count when a shard is looked for in a name, or when shards are sorted? We say no, as for
   platforms. But `de` and `DE` are two shards, and `DE` goes first.
 - Should `--shards` find the 3 in `test (3)`? We say no, since a bracket ends that name.

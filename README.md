@@ -1,7 +1,7 @@
 # Release Pipeline Blocks
 
-Draws a release pipeline as nested forks and joins. Chains that differ only by platform fold into
-one row of status dots, and waits that won't fit the nesting become extra arrows.
+Draws a release pipeline as nested forks and joins. Chains that differ only by platform or shard
+fold into one row of status dots, and waits that won't fit the nesting become extra arrows.
 
     stet build
     tmp/main examples/release.json -o tmp/release.svg    # 139 jobs, as 43 cards and 6 arrows
@@ -27,7 +27,8 @@ With no file it reads standard input, and with no `-o` it prints. It exits with 
 the pipeline, 2 for a wrong option or unreadable input, and 3 if it can't write. A thousand jobs
 usually take under a second. But time grows with the cube of a deep tangle's size, as when each job
 of one long chain waits for its twin in another. The worst that we could devise take about 1 second
-for 300 jobs, 5 for 600 and 22 for 1,000.
+for 300 jobs, 5 for 600 and 22 for 1,000. A shard fold counts as one job in a tangle, so six platforms
+with 1,000 shards and 500 locales, or 12,500 jobs, take under 2 seconds.
 
 ## The input
 
@@ -48,17 +49,67 @@ default), `skipped` or `canceled`. A job's platform is whichever `platforms` are
 as in `build-linux-arm64` or `test (windows, x64)`. Without that list, the usual systems and
 processors at the top of src/platforms.stet are used.
 
+A job may also state its `platform`, `shard` and `step`. A locale is just a shard:
+
+```json
+{"name": "Xcode repack", "platform": "macos-14", "shard": "pt-BR", "step": "repack"}
+```
+
+A stated platform is lower-cased, and no other is looked for. Shards and steps keep their case. An
+unstated step is the name without the platform, and then without the shard's last whole-word
+occurrence.
+
+With `--shards`, a job that states neither shard nor step takes as its shard the whole word of
+digits that ends its name once the platform is out, as in `test-linux-3` or `test-3-linux`. That's
+a guess, so state the shard or the step where it goes wrong:
+- It finds no locale, and nothing in `test3`, `test (3)` or `test-3-slow`.
+- It takes any final number, so `node-18` and `node-20` become shards of `node`.
+- It takes only the last digits, so `python-3.10` is shard 10 of `python-3`, and `test 1/4` is shard
+  4 of `test 1`.
+
+## Shards
+
+Chains fold by shard, even inside a tangle, if they run side by side on one platform or none, each
+in a different shard, with the same steps in the same order. Step for step, they also have to wait
+for and be awaited by the same outside jobs. Any other shard keeps its own cards, and so do chains
+that are tangled inside (see NOTES.md). One platform's shards on a card are a *batch*. Platforms
+then fold where their shards and batches match too.
+
+    tmp/main examples/shards.json --shards --text
+
+    Version 2.0: 20 jobs, 14 passed, 1 failed, 2 running, 3 pending
+    side by side
+    ├─ in order
+    │  ├─ on each of linux, mac, in order
+    │  │  ├─ ✓✓ build
+    │  │  ├─ side by side
+    │  │  │  ├─ for each of de, pt-BR, in order
+    │  │  │  │  ├─ ✓✓|✓✓ l10n
+    │  │  │  │  └─ ✓✓|▶▶ repack
+    │  │  │  └─ for each of 1, 2, 3
+    │  │  │     └─ ✓✓✓|✓✗✓ test  FAILED: test-mac-2
+    │  │  └─ ○○ upload
+    │  └─ ○ publish
+    └─ ✓ coverage
+    extra waits
+      test-linux-1 (batch of 3) → coverage
+
 ## Reading the picture
 
 - Gray lines run from left to right. A card waits for all the cards whose lines lead to it.
-- A blue frame is a fold. Its caption numbers the platforms, and each platform follows the lines
+- A blue frame is a platform fold. Its caption numbers the platforms, and each follows the lines
   inside it on its own. A failed job is named in red, and hovering over any dot names its job.
-- A solid purple arrow is an extra wait, for the one dot or the whole card that it touches.
-- A dashed one is an extra wait within each platform that its two cards share.
+- A yellow frame is a shard fold, and each shard follows the lines inside it on its own. A dot has
+  its shard above it or, if the shards are long, a number that the caption explains. Where a card
+  has several batches, each is in a box that names its platform.
+- A folded card's title is its step, with the platform or shard that all its jobs share, if any.
+- A solid purple arrow is an extra wait, for the one dot, boxed batch or whole card that it touches.
+- A dashed one joins all the jobs within each platform that its two cards share.
 
 In the outline, the dots are ✓ passed, ✗ failed, ▶ running, ○ pending, – skipped and ⊘ canceled, and
-a fold's come in the order that it lists its platforms. In an extra wait, every job on the right
-waits for every job on the left, unless the line ends with "(each on its own platform)".
+a fold's come in the order that it lists its platforms and then its shards, with a `|` between
+batches. In an extra wait, every job on the right waits for every job on the left, unless the line
+ends with "(each on its own platform)". A batch is written there as its first job and its size.
 
 ## What's proved, checked and tested
 
@@ -68,22 +119,27 @@ stop the command with a panic. That this doesn't happen is only tested.
 - Wherever the blocks or an arrow put one job after another, it really waits for it.
 - Every wait of the pipeline can be followed through the blocks and arrows.
 - Each job is on one card, once.
-- Jobs share a card only in a fold. A fold's chains have the same steps in the same order, on
-  different platforms, and each of its cards has those platforms in the same places.
-- A solid arrow's ends are each one job or one whole card. A dashed one pairs just the platforms
-  that its two cards share.
+- Platforms share a card only in a platform fold. Its chains have the same steps, shards and batches
+  in the same order, and each of its cards has the same platforms in the same order.
+- Shards share a batch only in a shard fold. On each platform, its chains run side by side in
+  different shards, and have the same steps, order and outside waits.
+- A solid arrow's ends are each one whole card, or all of one platform's jobs on a card. A dashed
+  one joins all the jobs of just the platforms that its two cards share.
 
 **Proved.** A card's label has one dot for each of its jobs, with that job's status, and names each
 failed one in full.
 
 **Only tested.** The check and the proofs start from the pipeline as it was read, and stop at the
 diagram and its labels. The rest is tested, mostly on generated pipelines:
-- Reading the file keeps each job's name, status and waits. Splitting a name into its step and
-  platform is tested too, and the check on folds takes those as given.
+- Reading the file keeps each job's name, status and waits. Splitting a name into its step, platform
+  and shard is tested too, and the check on folds takes those as given.
 - The SVG and the outline show what the diagram holds. test/read_back.py recovers the ordering and
   each job's status from both, for up to about 1,000 jobs, and src/outline.tests reads outlines too.
 - Matching chains do fold, whether they nest, are tangled inside, or all wait for the same other
   jobs. Where a stray wait sets one apart, it folds only if it's left side by side with the rest.
+- Matching shards do fold, as a slow model of the rule says, and their dots are in order.
+- A release with 40 shards in each batch gets as many cards and arrows as with 2.
+- A folded card has the right title.
 - A pipeline gets arrows only if it can't nest, and no wait that an arrow stands for is redundant.
   The way that a tangle is cut is a heuristic, so fewer arrows may be possible.
 - Statuses, the order of the file and implied waits don't change the blocks, folds or arrows.

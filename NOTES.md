@@ -1,15 +1,10 @@
 # Notes
 
 ## Open questions
-- Should shards fold whose chains are tangled inside, as when each has `c` after `a` and `b`, and
-  `d` after just `b`? We say no: an arrow touches a whole batch, so it would invent waits between
-  shards. The alternative is a third kind of arrow, within each shard.
-- Do chains run side by side if an outside job waits for each one's first step, and each one's last
-  step waits for that job? We say no, since each shard then waits for the others, so they don't
-  fold.
-- Does case count when a shard is looked for in a name, or when shards are sorted? We say no, as for
-  platforms. But `de` and `DE` are two shards, and `DE` goes first.
-- Should `--shards` find the 3 in `test (3)`? We say no, since a bracket ends that name.
+- Should `--shorten` shorten the title of a failed job that has a card to itself? A failure has to
+  be named in full, and a title can't be longer than N. We keep both rules: the title is shortened,
+  and the whole name follows as on a folded card, so that card stays wide. The alternative is to
+  leave its title whole.
 
 ## Rules that must always hold
 1. The diagram never shows a job waiting for one that it doesn't really wait for.
@@ -17,12 +12,14 @@
 3. Chains share a row only if they have the same steps in the same order, on different platforms,
    and their shards and batches match too.
 4. Every job has exactly one status dot, which shows that job's status.
-5. A failed job is always named in full, even inside a folded row.
+5. A failed job is always named in full, even inside a folded row or under a shortened title.
 6. No extra arrow repeats what the diagram already says, and a pipeline that nests has none.
 7. Different shards share a batch only if their chains have the same steps, order and outside waits.
 8. An arrow touches all of a batch or none of it.
 9. A release with 40 matching shards in each batch has no more cards or arrows than the same release
    with 2.
+10. With `--shorten N`, no card's title has more than N characters, apart from any added brackets.
+11. Shortening changes no block, fold, arrow or dot, nor their order.
 
 ## Other rules
 - A cycle, a repeated name, a wait on a missing job, and an unknown field or status are refused. So
@@ -39,6 +36,10 @@
   each piece counts as a chain. Waits on jobs outside a chain don't stop a platform fold.
 - Shards fold before any tangle is cut, and a cut never splits a shard fold. A wait that's about
   only some of its steps gets an arrow.
+- Shards don't fold if their chains are tangled inside, as when each has `c` after `a` and `b`, and
+  `d` after just `b`, since an arrow between batches would invent waits. Nor do they fold if they
+  wait for each other through an outside job.
+- Case is ignored in finding and sorting shards. But `de` and `DE` are two, and `DE` goes first.
 - Matching chains that run side by side, with no other waits, always fold, even if they're tangled
   inside. If they have one step twice, as in `test-linux` and `linux-test`, that takes the same
   spellings on each platform.
@@ -46,6 +47,7 @@
   There are no aliases, so `mac` isn't `macos`, and `linux-x64` isn't `x64-linux`.
 - A folded job whose name is just a platform, a shard or both has the step `*`.
 - In the picture, a single job's name is followed by any stated platform or shard that isn't in it.
+- Brackets that are part of a job's own name or step are measured and shortened with the rest.
 - The lane with the most jobs is on top, and a fold's dots are in alphabetical order of platform.
 - In an extra wait, and in the outline's lists of platforms, shards and failures, a name is quoted
   as in JSON if it has a comma, a `→`, a `"`, "(batch of" or "(each on its own platform)".

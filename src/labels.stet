@@ -7,7 +7,10 @@ import ./pipeline { Job, JobId, Status }
 // `failures` names the failed jobs that the title doesn't.
 pub data Label { title: Text, dots: List<Status>, failures: List<Text> }
 
-pub fn of(jobs: [Job], card: Card) -> Label {
+// The most characters that a title may have, apart from any brackets that we add.
+pub type TitleLimit = Int where 5 <= it <= 1000
+
+pub fn of(jobs: [Job], card: Card, limit: TitleLimit? = none) -> Label {
   require card.all(id => id < jobs.size)
 
   // Each job has one dot, which shows its own status.
@@ -26,9 +29,10 @@ pub fn of(jobs: [Job], card: Card) -> Label {
   }
 
   dots = card.map(id => jobs[id].status)
-  if card is [only] { return Label { title: jobs[only].name, dots, failures: [] } }
+  title = card_title(jobs, card, limit)
+  if card is [only] and title == jobs[only].name { return Label { title, dots, failures: [] } }
   failures = card.filter(id => jobs[id].status == :failed).map(id => jobs[id].name)
-  Label { title: folded_title(jobs, card), dots, failures }
+  Label { title, dots, failures }
 }
 
 // Returns what the picture adds after a single job's name, so that its platform and shard show.
@@ -36,17 +40,28 @@ pub fn aside(job: Job) -> Text? {
   if job.unnamed.is_empty() { none } else { "[{list(job.unnamed)}]" }
 }
 
-fn folded_title(jobs: [Job], card: Card) -> Text {
+fn card_title(jobs: [Job], card: Card, limit: TitleLimit?) -> Text {
   first = jobs[card[0]]
+  if card.size == 1 { return shorten(first.name, limit) }
+
+  step = shorten(first.step, limit)
   if first.platform is some(platform) and card.all(id => jobs[id].platform == first.platform) {
-    return "{first.step} [{platform}]"
+    return "{step} [{platform}]"
   }
 
   if first.shard is some(shard) and card.all(id => jobs[id].shard == first.shard) {
-    return "{first.step} [{shard}]"
+    return "{step} [{shard}]"
   }
 
-  first.step
+  step
+}
+
+fn shorten(text: Str, limit: TitleLimit?) -> Text {
+  size = limit else return text
+  chars = text.char_list()
+  if chars.size <= size { return text }
+  end_size = (size - 1) / 2
+  Text.from_chars(chars[..size - 1 - end_size] + ['…'] + chars[chars.size - end_size..])
 }
 
 // Returns the platform of each batch on a card in a platform fold.

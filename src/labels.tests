@@ -53,3 +53,35 @@ test title_of {
   "a.x:1+a.y:1"             => "a [1]"
   "a.x:1+a.x:2+a.y:1+a.y:2" => "a"
 }
+
+test shorten {
+  "generate-release-checksums", none => "generate-release-checksums"
+  "generate-release-checksums", 12   => "genera…ksums"
+  "generate-release-checksums", 11   => "gener…ksums"
+  "größe", 5                         => "größe"
+  "größer", 5                        => "gr…er"
+  "a long job x", 5                  => "a … x"
+  " lint ", 5                        => " l…t "
+  "🚀発射する準備🎉", 5              => "🚀発…備🎉"
+  "re\u{301}sume\u{301}", 5          => "re…e\u{301}"
+  "test [linux]", 7                  => "tes…ux]"
+}
+
+// Returns a card's title and its failures, with a limit of 5.
+fn short_label(names: Str) -> (Text, Text) {
+  release = sketch(names.replace("+", " "))
+  label = of(release.jobs, samples.ids(release, names.replace("!", "")), 5)
+  (label.title, label.failures.join(" "))
+}
+
+test short_label {
+  "package.x"                         => ("pa….x", "")
+  "package.x+package.y"               => ("pa…ge", "")
+  "build.x+build.y"                   => ("build", "")
+  "build.x:1+build.x:2"               => ("build [x]", "")
+  "repack.w.x.y.z:1+repack.w.x.y.z:2" => ("re…ck [w-x-y-z]", "")
+  "repack.x:zh-Hant+repack.y:zh-Hant" => ("re…ck [zh-Hant]", "")
+  "build!"                            => ("build", "")
+  "package!"                          => ("pa…ge", "package")
+  "package.x+package.y!"              => ("pa…ge", "package.y")
+}

@@ -4,7 +4,7 @@ import unicode/wrapping
 import ./blocks { Block, Card }
 import ./diagram { Diagram }
 import ./grid { Grid }
-import ./labels { Label }
+import ./labels { Label, TitleLimit }
 import ./pipeline { Job }
 import ./routes { Routes }
 
@@ -74,12 +74,12 @@ pub fn text_width(text: Str, font_size: Int) -> Int {
   (unicode.display_width(text) * font_size * 61).ceil_div(100)
 }
 
-pub fn Layout.new(jobs: [Job], diagram: Diagram) -> Layout {
+pub fn Layout.new(jobs: [Job], diagram: Diagram, limit: TitleLimit? = none) -> Layout {
   grid = Grid(jobs, diagram)
   routes = Routes(diagram, grid)
   var widths = List.filled(grid.columns, 0), heights = List.filled(grid.rows, 0)
   for at, cell in grid.cells {
-    size = card_size(jobs, grid.cards[at])
+    size = card_size(jobs, grid.cards[at], limit)
     widths[cell.column] = max(widths[cell.column], size.x)
     heights[cell.row] = max(heights[cell.row], size.y)
   }
@@ -103,7 +103,7 @@ pub fn Layout.new(jobs: [Job], diagram: Diagram) -> Layout {
   (rows, height) = spread(heights, row => gap_above(routes, row) + headroom[row])
   tiles = grid.cards.map(card => {
     cell = grid.cell(card)
-    tile(jobs, card, columns[cell.column], rows[cell.row].start)
+    tile(jobs, card, limit, columns[cell.column], rows[cell.row].start)
   })
 
   // A frame goes around those of the folds inside it, which come just after it in the list.
@@ -195,13 +195,16 @@ fn widest(texts: [Text], font_size: Int) -> Int {
   width
 }
 
-// A single job has its dot beside its name. A folded card has its step, its failures, and its dots.
-fn card_size(jobs: [Job], card: Card) -> Point {
-  label = labels.of(jobs, card)
+// A card has its title and then its failures. A single job's dot is beside the title, and a folded
+// card's dots come last.
+fn card_size(jobs: [Job], card: Card, limit: TitleLimit?) -> Point {
+  label = labels.of(jobs, card, limit)
+  failure_lines = label.failures.size.ceil_div(failures_per_line(jobs, card, label))
+  height = title_height + failure_lines * line_height
   var width = text_width(label.title, title_font) + 38
   if card is [only] {
     if labels.aside(jobs[only]) is some(aside) { width += text_width(" {aside}", title_font) }
-    return Point { x: width, y: title_height }
+    return Point { x: max(width, failure_width(label)), y: height }
   }
 
   dots = Spacing(jobs, card).size()
@@ -211,8 +214,7 @@ fn card_size(jobs: [Job], card: Card) -> Point {
     width = max(width, widest(caption_entries(jobs, card, axis), small_font))
   }
 
-  failure_lines = label.failures.size.ceil_div(failures_per_line(jobs, card, label))
-  Point { x: width, y: title_height + failure_lines * line_height + dots.y }
+  Point { x: width, y: height + dots.y }
 }
 
 fn failure_width(label: Label) -> Int { widest(label.failures, small_font) + 16 }
@@ -223,13 +225,13 @@ fn failures_per_line(jobs: [Job], card: Card, label: Label) -> Int {
   (Spacing(jobs, card).size().x / failure_width(label)).clamp(1, label.failures.size)
 }
 
-fn tile(jobs: [Job], card: Card, across: Extent, top: Int) -> Tile {
-  down = Extent { start: top, end: top + card_size(jobs, card).y }
-  var placed = Tile { card, label: labels.of(jobs, card), rect: Rect { across, down } }
+fn tile(jobs: [Job], card: Card, limit: TitleLimit?, across: Extent, top: Int) -> Tile {
+  down = Extent { start: top, end: top + card_size(jobs, card, limit).y }
+  var placed = Tile { card, label: labels.of(jobs, card, limit), rect: Rect { across, down } }
+  placed.add_failures(jobs)
   if card.size == 1 {
-    placed.dots.push(Point { x: across.start + 15, y: down.middle() })
+    placed.dots.push(Point { x: across.start + 15, y: top + title_height / 2 })
   } else {
-    placed.add_failures(jobs)
     placed.add_dots(jobs)
   }
 

@@ -1,4 +1,4 @@
-import ./samples { random_release, sharded_release, sketch }
+import ./samples { releases_to_draw, sketch }
 
 fn overlap(a: Rect, b: Rect) -> Bool {
   a.across.start < b.across.end
@@ -8,9 +8,9 @@ fn overlap(a: Rect, b: Rect) -> Bool {
 }
 
 test "cards and frames keep apart, and a frame holds just its own fold" (seed: u32) {
-  release = each(random_release(seed), sharded_release(seed))
+  (release, limit) = each(releases_to_draw(seed))
   drawn = Diagram(release)
-  layout = Layout(release.jobs, drawn)
+  layout = Layout(release.jobs, drawn, limit)
   for each in layout.tiles {
     expect layout.tiles.count(other => overlap(each.rect, other.rect)) == 1
     expect each.dots.all(
@@ -58,12 +58,35 @@ test "a folded card is wide enough for a failure's whole name" {
   expect F64(folded.rect.across.size()) > F64(long.size * small_font) * 0.6
 }
 
+fn only_tile(names: Str, limit: TitleLimit?) -> Tile {
+  release = sketch(names)
+  [only] = Layout(release.jobs, Diagram(release), limit).tiles else panic("there's one card")
+  only
+}
+
+test "a shortened card is as narrow as one whose title was short already" {
+  long = "a".repeat(100)
+  expect only_tile(long, 12).rect == only_tile("publish-docs", none).rect
+  expect only_tile("{long}.x {long}.y", 12).rect
+    == only_tile("publish-docs.x publish-docs.y", none).rect
+}
+
+test "a single failed job has room for its whole name, below its shortened title" {
+  long = "a".repeat(100)
+  failed = only_tile("{long}!", 12)
+  [baseline] = failed.failures else panic("the failure is written once")
+  expect failed.dots == only_tile(long, 12).dots
+  expect failed.dots[0].y + dot_radius + small_font <= baseline.y < failed.rect.down.end
+  expect baseline.x == failed.rect.across.middle()
+  expect F64(failed.rect.across.size()) > F64(long.size * small_font) * 0.6
+}
+
 // Lays out one card that has this many shards, all failed, on each of these platforms.
 fn batched_tile(platforms: [Str], count: Size) -> Tile {
   names = platforms.flat_map(on => List.filled_by(count, at => "a.{on}:{at + 1}!"))
   jobs = sketch(names.join(" ")).jobs
   card: List<Size> = List.filled_by(jobs.size, id => id)
-  tile(jobs, card, Extent { start: 0, end: card_size(jobs, card).x }, 0)
+  tile(jobs, card, none, Extent { start: 0, end: card_size(jobs, card, none).x }, 0)
 }
 
 fn holds_dot(rect: Rect, dot: Point) -> Bool {

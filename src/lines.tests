@@ -1,6 +1,6 @@
 import ./diagram { Diagram }
 import ./layout { Extent, Rect, Tile }
-import ./samples { random_release, sharded_release, sketch }
+import ./samples { releases_to_draw, sketch }
 
 fn between(a: Int, b: Int) -> Extent { Extent { start: min(a, b), end: max(a, b) } }
 
@@ -35,9 +35,9 @@ fn run_together(first: Line, second: Line) -> Bool {
 }
 
 test "no line crosses a card, or runs along one that it has nothing to do with" (seed: u32) {
-  release = each(random_release(seed), sharded_release(seed))
+  (release, limit) = each(releases_to_draw(seed))
   drawn = Diagram(release)
-  page = Layout(release.jobs, drawn)
+  page = Layout(release.jobs, drawn, limit)
   all = rails(page, drawn.root) + page.routes.list.map(route => arrow(page, route))
   expect all.size == 2 * page.tiles.size + drawn.arrows.size
   for at, line in all {

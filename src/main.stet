@@ -18,7 +18,7 @@ data Options {
 Options is cli.Cli { file as "FILE", out as "-o --out" }
 
 // A diagram holds only job numbers, so it's drawn with the pipeline that it was checked against.
-claim before svg.render(release, drawn) {
+claim before svg.render(release, drawn, _) {
   last Diagram.new(release) returned made and made == drawn
 }
 

@@ -1,6 +1,7 @@
 // Pipelines for the tests of every module.
 import random
 import ./blocks { Block }
+import ./labels { TitleLimit }
 import ./pipeline { Entry, Pipeline, Source, Status }
 
 // Reads a shorthand in which "a b! c<a,b" means that b failed, and that c waits for a and b. The
@@ -67,6 +68,28 @@ pub fn formula(release: Pipeline, block: Block) -> Text {
     :parallel(lanes) => "({lanes.map(lane => formula(release, lane)).join(" | ")})"
   }
 }
+
+// Returns pipelines of each kind, with the limit on titles that each is to be drawn with.
+pub fn releases_to_draw(seed: u32) -> List<(Pipeline, TitleLimit?)> {
+  limit: TitleLimit = 5 + Int(seed) % 20
+  [
+    (random_release(seed), none),
+    (sharded_release(seed), none),
+    (with_long_names(random_source(seed)), limit),
+    (with_long_names(sharded_source(seed)), limit),
+  ]
+}
+
+// The steps differ only in the middle, so they look alike once they're shortened.
+fn with_long_names(source: Source) -> Pipeline {
+  jobs = source.jobs.map(job => {
+    Entry { ..job, name: lengthen(job.name), needs: job.needs.map(need => lengthen(need)) }
+  })
+
+  Pipeline(Source { ..source, jobs })
+}
+
+fn lengthen(name: Str) -> Text { "prüfung-{name[..2]}-größe{name[2..]}" }
 
 pub fn random_release(seed: u32) -> Pipeline { Pipeline(random_source(seed)) }
 

@@ -2,7 +2,7 @@
 import markup
 import ./blocks { Pairing }
 import ./diagram { Diagram }
-import ./labels
+import ./labels { TitleLimit }
 import ./layout { Axis, Frame, Layout, Point, Rect, Tile, line_height, text_width, title_font }
 import ./lines { Line }
 import ./pipeline { Job, Pipeline, Status }
@@ -36,8 +36,8 @@ table meaning(pairing: Pairing, has_batches: Bool) -> Str {
   :per_shard    | _     => panic("no arrow goes shard by shard")
 }
 
-pub fn render(pipeline: Pipeline, diagram: Diagram) -> Text {
-  page = Layout(pipeline.jobs, diagram)
+pub fn render(pipeline: Pipeline, diagram: Diagram, limit: TitleLimit? = none) -> Text {
+  page = Layout(pipeline.jobs, diagram, limit)
   (head, head_size) = header(pipeline, diagram, page)
   width = max(page.size.x, head_size.x)
   height = head_size.y + page.size.y + margin

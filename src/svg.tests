@@ -1,8 +1,8 @@
-import ./samples { random_release, sharded_release }
+import ./samples { releases_to_draw }
 
 test "each job has one dot, and each failure is named in visible text" (seed: u32) {
-  release = each(random_release(seed), sharded_release(seed))
-  picture = render(release, Diagram(release))
+  (release, limit) = each(releases_to_draw(seed))
+  picture = render(release, Diagram(release), limit)
   expect picture.count("<circle") == release.jobs.size
   for job in release.jobs {
     status = job.status.name
@@ -41,4 +41,12 @@ test aside_of {
   `"name": "test-linux", "shard": "3"`                    => "3"
   `"name": "test-ps5-3", "platform": "ps5", "shard": "3"` => ""
   `"name": "test (linux, x64)"`                           => ""
+}
+
+test "what's added beside a shortened name stays whole, and so does the heading" {
+  release = pipeline.parse(`{"jobs": [{"name": "Xcode repack", "platform": "macos-14"}]}`)
+  picture = render(release, Diagram(release), 5)
+  for words in ["Xc…ck", "[macos-14]", "Release pipeline"] {
+    expect picture.contains(">{words}</text>")
+  }
 }

@@ -3,6 +3,7 @@ import cli
 import io
 import system
 import ./diagram { Diagram }
+import ./labels { TitleLimit }
 import ./outline
 import ./pipeline
 import ./svg
@@ -13,6 +14,7 @@ data Options {
   out: cli.File?,         // save to this file (default: standard output)
   text: Bool,             // write a text outline in place of the SVG
   shards: Bool,           // take the number that ends a job's name as its shard
+  shorten: TitleLimit?,   // shorten each card's title to at most N characters
 }
 
 Options is cli.Cli { file as "FILE", out as "-o --out" }
@@ -22,7 +24,7 @@ claim before svg.render(release, drawn, _) {
   last Diagram.new(release) returned made and made == drawn
 }
 
-claim before outline.render(release, drawn) {
+claim before outline.render(release, drawn, _) {
   last Diagram.new(release) returned made and made == drawn
 }
 
@@ -62,7 +64,12 @@ fn main() -> u8 {
   }
 
   drawn = Diagram(release)
-  output = if options.text { outline.render(release, drawn) } else { svg.render(release, drawn) }
+  output = if options.text {
+    outline.render(release, drawn, options.shorten)
+  } else {
+    svg.render(release, drawn, options.shorten)
+  }
+
   write_output(options.out?.path(), output, input) catch e {
     return match e {
       WouldOverwrite(_) => report(2, "--out would overwrite the pipeline")

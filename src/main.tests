@@ -59,9 +59,10 @@ test "whatever fails, the saved diagram is the old one or the new one" with scen
   with_tool(() => check_all_or_nothing("in -o old"))
 }
 
-fn expect_outline(options: Str, jobs: Str, expected: Str) {
+fn expect_outline(options: Str, jobs: Str, expected: Str, title: Str? = none) {
+  title_field = if title is some(text) { "\"title\": \"{text}\", " } else { "" }
   with_tool(() => {
-    expect run_command(options, input: "\{\"jobs\": [{jobs}]}")
+    expect run_command(options, input: "\{{title_field}\"jobs\": [{jobs}]}")
       == CommandResult { stdout: expected }
   })
 }
@@ -265,5 +266,154 @@ test "a blank shard is refused" with scenarios {
   with_tool(() => {
     result = run_command("--text", input: `{"jobs": [{"name": "test-1", "shard": " "}]}`)
     expect result.exit_code == 1 and result.stdout == "" and result.stderr.contains("blank")
+  })
+}
+
+test "a long title keeps its start and its end, and the start gets the odd character"
+    with scenarios {
+  jobs: List<Text> = [
+    `{"name": "checkout", "status": "passed"}`,
+    `{"name": "generate-release-checksums", "needs": ["checkout"], "status": "passed"}`,
+    `{"name": "publish-docs", "needs": ["generate-release-checksums"], "status": "running"}`,
+    `{"name": "publish-notes", "needs": ["publish-docs"]}`,
+  ]
+
+  expect_outline("--text --shorten 12", jobs.join(", "), """
+    Release pipeline: 4 jobs, 2 passed, 1 running, 1 pending
+    in order
+    ├─ ✓ checkout
+    ├─ ✓ genera…ksums
+    ├─ ▶ publish-docs
+    └─ ○ publis…notes
+
+    """)
+}
+
+test "a folded card's step is shortened, but not its platforms or the pipeline's title"
+    with scenarios {
+  jobs: List<Text> = [
+    `{"name": "build-linux-arm64", "status": "passed"}`,
+    `{"name": "build-windows-x64", "status": "passed"}`,
+    `{"name": "integration-tests-linux-arm64", "needs": ["build-linux-arm64"], "status": "passed"}`,
+    `{"name": "integration-tests-windows-x64",`
+      + `"needs": ["build-windows-x64"], "status": "running"}`,
+  ]
+
+  expect_outline(
+    "--text --shorten 9",
+    jobs.join(", "),
+    """
+      Nightly release candidate: 4 jobs, 3 passed, 1 running
+      on each of linux-arm64, windows-x64, in order
+      ├─ ✓✓ build
+      └─ ✓▶ inte…ests
+
+      """,
+    title: "Nightly release candidate",
+  )
+}
+
+test "a platform in brackets stays whole" with scenarios {
+  jobs: List<Text> = [
+    `{"name": "web-platform-tests-windows-1", "status": "passed"}`,
+    `{"name": "web-platform-tests-windows-2"}`,
+  ]
+
+  expect_outline("--text --shards --shorten 8", jobs.join(", "), """
+    Release pipeline: 2 jobs, 1 passed, 1 pending
+    for each of 1, 2
+    └─ ✓○ web-…sts [windows]
+
+    """)
+}
+
+test "an extra wait keeps its whole names" with scenarios {
+  jobs: List<Text> = [
+    `{"name": "build-linux"}`,
+    `{"name": "build-mac"}`,
+    `{"name": "package-installer-linux", "needs": ["build-linux"]}`,
+    `{"name": "package-installer-mac", "needs": ["build-mac"]}`,
+    `{"name": "publish", "needs": ["package-installer-linux", "package-installer-mac"]}`,
+    `{"name": "reference-manual", "needs": ["build-linux"]}`,
+  ]
+
+  expect_outline("--text --shorten 10", jobs.join(", "), """
+    Release pipeline: 6 jobs, 6 pending
+    side by side
+    ├─ in order
+    │  ├─ on each of linux, mac, in order
+    │  │  ├─ ○○ build
+    │  │  └─ ○○ packa…ller
+    │  └─ ○ publish
+    └─ ○ refer…nual
+    extra waits
+      build-linux → reference-manual
+
+    """)
+}
+
+test "cards keep the order of their whole names" with scenarios {
+  jobs: List<Text> = [
+    `{"name": "test-unit-suite-linux", "status": "passed"}`,
+    `{"name": "test-perf-suite-mac", "status": "running"}`,
+  ]
+
+  expect_outline("--text --shorten 11", jobs.join(", "), """
+    Release pipeline: 2 jobs, 1 passed, 1 running
+    side by side
+    ├─ ▶ test-…e-mac
+    └─ ✓ test-…linux
+
+    """)
+}
+
+test "a title is measured in code points, and its spaces count" with scenarios {
+  jobs: List<Text> = [
+    `{"name": "größe"}`,
+    `{"name": "Übersetzung prüfen", "needs": ["größe"]}`,
+    `{"name": "a long job x", "needs": ["Übersetzung prüfen"]}`,
+  ]
+
+  expect_outline("--text --shorten 5", jobs.join(", "), """
+    Release pipeline: 3 jobs, 3 pending
+    in order
+    ├─ ○ größe
+    ├─ ○ Üb…en
+    └─ ○ a … x
+
+    """)
+}
+
+test "a failed job is named in full after its title, if that was shortened" with scenarios {
+  jobs: List<Text> = [
+    `{"name": "generate-release-checksums", "status": "failed"}`,
+    `{"name": "publish-docs", "status": "failed"}`,
+  ]
+
+  expect_outline("--text --shorten 12", jobs.join(", "), """
+    Release pipeline: 2 jobs, 2 failed
+    side by side
+    ├─ ✗ genera…ksums  FAILED: generate-release-checksums
+    └─ ✗ publish-docs
+
+    """)
+}
+
+test "the picture's titles are shortened only with --shorten" with scenarios {
+  name = "a".repeat(1001)
+  input = "\{\"jobs\": [\{\"name\": \"{name}\"}]}"
+  with_tool(() => {
+    picture = run_command("--shorten 1000", input: input).stdout
+    expect picture.contains(">{name[..500]}…{name[..499]}</text>")
+    expect picture.contains("<title>{name}: pending</title>")
+    expect run_command("", input: input).stdout.contains(">{name}</text>")
+  })
+}
+
+test "--shorten takes only a whole number from 5 to 1,000" with scenarios {
+  value = each("4", "1001", "0", "-12", "12.5", "1e2", "0x10", "ten", "9".repeat(30), "")
+  with_tool(() => {
+    result = run_command("--text --shorten {value}", input: `{"jobs": [{"name": "checkout"}]}`)
+    expect result.exit_code == 2 and result.stdout == "" and result.stderr.contains("--shorten")
   })
 }

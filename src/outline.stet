@@ -1,12 +1,15 @@
 // Writes a diagram as text, for a terminal or a log.
 import ./blocks { Block, Card }
 import ./diagram { Diagram }
-import ./labels
+import ./labels { TitleLimit }
 import ./pipeline { Job, Pipeline, Status }
 
-pub fn render(pipeline: Pipeline, diagram: Diagram) -> Text {
+pub fn render(pipeline: Pipeline, diagram: Diagram, limit: TitleLimit? = none) -> Text {
   var lines: List<Text> = [heading(pipeline)]
-  if not pipeline.jobs.is_empty() { lines.append(block_lines(pipeline.jobs, diagram.root)) }
+  if not pipeline.jobs.is_empty() {
+    lines.append(block_lines(pipeline.jobs, diagram.root, limit))
+  }
+
   if not diagram.arrows.is_empty() { lines.push("extra waits") }
   for arrow in diagram.arrows { lines.push("  {labels.describe(pipeline.jobs, arrow)}") }
   lines.join("\n") + "\n"
@@ -22,27 +25,34 @@ fn heading(pipeline: Pipeline) -> Text {
   text
 }
 
-fn block_lines(jobs: [Job], block: Block) -> List<Text> {
+fn block_lines(jobs: [Job], block: Block, limit: TitleLimit?) -> List<Text> {
   match block {
-    :card(card) => [card_line(jobs, card)]
-    :series(stages) => branch(jobs, "in order", stages)
-    :parallel(lanes) => branch(jobs, "side by side", lanes)
-    :fold(inner) => fold_lines(jobs, "on", labels.platforms(jobs, inner.cards()[0]), inner)
-    :shard_fold(inner) => fold_lines(jobs, "for", labels.shards(jobs, inner.cards()[0]), inner)
+    :card(card) => [card_line(jobs, card, limit)]
+    :series(stages) => branch(jobs, "in order", stages, limit)
+    :parallel(lanes) => branch(jobs, "side by side", lanes, limit)
+    :fold(inner) => fold_lines(jobs, "on", labels.platforms(jobs, inner.cards()[0]), inner, limit)
+    :shard_fold(inner) =>
+      fold_lines(jobs, "for", labels.shards(jobs, inner.cards()[0]), inner, limit)
   }
 }
 
-fn fold_lines(jobs: [Job], preposition: Str, variants: [Text], inner: Block) -> List<Text> {
+fn fold_lines(
+  jobs: [Job],
+  preposition: Str,
+  variants: [Text],
+  inner: Block,
+  limit: TitleLimit?,
+) -> List<Text> {
   title = "{preposition} each of {labels.list(variants)}"
-  if inner is :series(stages) { return branch(jobs, "{title}, in order", stages) }
-  branch(jobs, title, [inner])
+  if inner is :series(stages) { return branch(jobs, "{title}, in order", stages, limit) }
+  branch(jobs, title, [inner], limit)
 }
 
-fn branch(jobs: [Job], title: Str, parts: [Block]) -> List<Text> {
+fn branch(jobs: [Job], title: Str, parts: [Block], limit: TitleLimit?) -> List<Text> {
   var lines: List<Text> = [title]
   for at, part in parts {
     (first, rest) = if at == parts.size - 1 { ("└─ ", "   ") } else { ("├─ ", "│  ") }
-    for index, line in block_lines(jobs, part) {
+    for index, line in block_lines(jobs, part, limit) {
       lines.push("{if index == 0 { first } else { rest }}{line}")
     }
   }
@@ -50,8 +60,8 @@ fn branch(jobs: [Job], title: Str, parts: [Block]) -> List<Text> {
   lines
 }
 
-fn card_line(jobs: [Job], card: Card) -> Text {
-  label = labels.of(jobs, card)
+fn card_line(jobs: [Job], card: Card, limit: TitleLimit?) -> Text {
+  label = labels.of(jobs, card, limit)
   batch_size = blocks.batches(jobs, card)[0].size
   batches = label.dots.chunks(batch_size).map(dots => dots.map(status => status.symbol).join(""))
   line = "{batches.join(if batch_size > 1 { "|" } else { "" })} {label.title}"

@@ -1,7 +1,7 @@
 #!/usr/bin/env python3
 """Draws large pipelines with the built program, $PROGRAM, and reads each SVG as a person would:
 by where its lines start and end. The ordering that it shows has to be the pipeline's, and so does
-the one in the outline that --text prints."""
+the one in the outline that --text prints. With --shorten, only the cards' words may differ."""
 import graphlib
 import json
 import math
@@ -58,10 +58,27 @@ def job_name(step, platform, shard):
     return step + (platform and f"-{platform}") + (shard and f":{shard}")
 
 
+def with_step(name, change):
+    return job_name(change(re.split("[-:]", name)[0]), platform(name), shard(name))
+
+
 def folded_name(title, platform, shard):
     """Whichever of the two the folds don't give may be in the title."""
     step, _, shared = title.removesuffix("]").partition(" [")
     return job_name(step, platform or shared, shard or shared)
+
+
+def shortened(title, limit):
+    """A slow model, which hands out the room a character at a time, to the start first."""
+    if limit is None or len(title) <= limit:
+        return title
+    start = end = ""
+    while len(f"{start}…{end}") < limit:
+        if len(start) == len(end):
+            start += title[len(start)]
+        else:
+            end = title[-1 - len(end)] + end
+    return f"{start}…{end}"
 
 
 def texts(parent, name):
@@ -92,7 +109,7 @@ def legend(caption):
     return dict(entries)
 
 
-def read_cards(diagram, statuses):
+def read_cards(diagram, statuses, limit=None):
     """Returns each card's box, dots and trays, after checking what the card and its frames say."""
     platform_frames = read_frames(diagram, "frame", "caption")
     shard_frames = read_frames(diagram, "shard_frame", "shard_caption")
@@ -107,12 +124,14 @@ def read_cards(diagram, statuses):
             dots.append((name, (int(circle.get("cx")), int(circle.get("cy")))))
 
         [title], names = texts(group, "name"), [name for name, _ in dots]
+        failed = [job for job in names if statuses[job] == "failed"]
         trays = read_frames(group, "tray", "platform")
         cards.append((box, dots, [tray for tray, _ in trays]))
         platforms = legend(caption_at(platform_frames, box[:2]))
         shards = caption_at(shard_frames, box[:2])
         if len(dots) == 1:
-            assert names == [title] and not platforms and not shards, title
+            assert title == shortened(names[0], limit) and not platforms and not shards, title
+            assert texts(group, "failure") == [job for job in failed if job != title]
             continue
 
         # Without hovering, a dot is known by its card's title, its tray and the tag above it.
@@ -126,10 +145,11 @@ def read_cards(diagram, statuses):
                 place = "".join(caption_at(trays, (x, y))), shard_of[tag] if shard_of else tag
             else:
                 place = platforms[tag], ""
-            assert name == folded_name(title, *place) and holds(box, (x, y)), name
+            shown = with_step(name, lambda step: shortened(step, limit))
+            assert shown == folded_name(title, *place) and holds(box, (x, y)), name
 
         assert all(math.dist(a, b) >= 14 for (_, a), (_, b) in zip(dots, dots[1:])), title
-        assert texts(group, "failure") == [job for job in names if statuses[job] == "failed"]
+        assert texts(group, "failure") == failed
 
     assert sorted(name for _, dots, _ in cards for name, _ in dots) == sorted(statuses)
     return cards
@@ -246,7 +266,36 @@ def draw(jobs, *options):
     return subprocess.check_output([os.environ["PROGRAM"], *options], input=source)
 
 
-def check(title, needs):
+def shortened_line(line, limit):
+    """Returns what --shorten should make of a line of the outline."""
+    card = re.fullmatch(r"([│├└─ ]*)([✓✗▶○–⊘|]+) (\S+)(.*)", line)
+    if not card:
+        return line
+    branches, dots, title, rest = card.groups()
+    if dots == "✗" and len(title) > limit:
+        rest = f"  FAILED: {title}"
+    return f"{branches}{dots} {shortened(title, limit)}{rest}"
+
+
+def read_shape(picture, statuses, limit=None):
+    """Returns each card's jobs in order, the waits that lines show, and what each arrow says."""
+    diagram = xml.fromstring(picture).find("{*}g[@id='diagram']")
+    cards = read_cards(diagram, statuses, limit)
+    return (
+        [[name for name, _ in dots] for _, dots, _ in cards],
+        read_needs(diagram, cards),
+        [title.text for title in diagram.findall("{*}g/{*}title")],
+    )
+
+
+def check_shortened(jobs, statuses, limit):
+    option = "--shorten", str(limit)
+    assert read_shape(draw(jobs, *option), statuses, limit) == read_shape(draw(jobs), statuses)
+    expected = [shortened_line(line, limit) for line in draw(jobs, "--text").decode().splitlines()]
+    assert draw(jobs, "--text", *option).decode().splitlines() == expected
+
+
+def check(title, needs, limit=None):
     print(title, flush=True)
     statuses = {name: random.choice(STATUSES) for name in needs}
     jobs = [{"name": name, "status": statuses[name], "needs": needs[name]} for name in needs]
@@ -265,6 +314,8 @@ def check(title, needs):
 
     random.shuffle(jobs)
     assert draw(jobs) == picture, "the order of the file changed the picture"
+    if limit:
+        check_shortened(jobs, statuses, limit)
 
 
 def release(step_count):
@@ -307,6 +358,15 @@ def numbered(count, needs_of):
     return {f"j{job}": [f"j{need}" for need in needs_of(job) if need >= 0] for job in range(count)}
 
 
+def with_long_names(needs):
+    """The steps differ only in the middle, so they look alike once they're shortened."""
+
+    def lengthen(name):
+        return with_step(name, lambda step: f"🚀prüfung_{step}_größe")
+
+    return {lengthen(name): list(map(lengthen, needs[name])) for name in needs}
+
+
 random.seed(1)
 for size in list(range(30)) * 3 + [100, 200]:
     check(f"a release of {size} steps", release(size))
@@ -319,3 +379,9 @@ check("tangles within tangles", numbered(200, lambda job: [job - 2, job - 3]))
 
 for steps, shards in [(size, 3) for size in range(15)] * 3 + [(8, 40), (6, 100)]:
     check(f"a release of {steps} steps with {shards} shards", sharded_release(steps, shards))
+
+for limit in range(5, 35):
+    check(f"a release shortened to {limit}", with_long_names(release(15)), limit)
+    check(f"shards shortened to {limit}", with_long_names(sharded_release(8, 3)), limit)
+
+check("a release of 200 steps, shortened", with_long_names(release(200)), 12)

@@ -28,6 +28,16 @@ pub fn of(jobs: [Job], card: Card, limit: TitleLimit? = none) -> Label {
     any id in card { jobs[id].name == name and jobs[id].status == :failed }
   }
 
+  // The title is a name or a step that fits the limit. Only a whole platform or shard may follow.
+  spec first = jobs[card[0]]
+  claim if card.size == 1 { result.title == shorten(first.name, limit) }
+  claim if card.size > 1 {
+    step = shorten(first.step, limit)
+    result.title == step
+      or (first.platform is some(platform) and result.title == "{step} [{platform}]")
+      or (first.shard is some(shard) and result.title == "{step} [{shard}]")
+  }
+
   dots = card.map(id => jobs[id].status)
   title = card_title(jobs, card, limit)
   if card is [only] and title == jobs[only].name { return Label { title, dots, failures: [] } }
@@ -56,7 +66,23 @@ fn card_title(jobs: [Job], card: Card, limit: TitleLimit?) -> Text {
   step
 }
 
+// Whether `short` has the start of `whole`, `…` and its end, with any odd character in the start.
+spec fn is_abridged(short: [Char], whole: [Char]) -> Bool {
+  middle = short.size / 2
+  0 < short.size < whole.size
+    and short[middle] == '…'
+    and every at in 0..middle { short[at] == whole[at] }
+    and every at in middle + 1..short.size { short[at] == whole[whole.size - short.size + at] }
+}
+
 fn shorten(text: Str, limit: TitleLimit?) -> Text {
+  // Text that fits is left alone, and any other is cut to exactly the limit.
+  claim if limit is some(most) and text.char_count() > most {
+    result.char_count() == most and is_abridged(result.char_list(), text.char_list())
+  } else {
+    result == text
+  }
+
   size = limit else return text
   chars = text.char_list()
   if chars.size <= size { return text }

@@ -94,6 +94,20 @@ then fold where their shards and batches match too.
     extra waits
       test-linux-1 (batch of 3) → coverage
 
+## Long titles
+
+One long name widens its whole column. With `--shorten N`, where N is a whole number from 5 to
+1,000, a card's title of more than N characters becomes exactly N, in the picture and the outline
+alike. It keeps its start and its end, with `…` between, and the start gets any odd character. So at
+12, `generate-release-checksums` becomes `genera…ksums`.
+- A character is a Unicode code point. Spaces count, and aren't trimmed.
+- On a folded card, only the step is measured. A platform or shard that's added in brackets stays
+  whole, on any card. So do the pipeline's title, the lists of platforms and shards, and extra waits.
+- Cards narrow to fit, and hovering over a dot still gives its job's whole name.
+- A failed job is still named in full: in red below the shortened title, or after `FAILED:` in the
+  outline. So its card stays wide enough for that name.
+- Blocks, folds, arrows, dots and their order don't change, even if two titles come to look alike.
+
 ## Reading the picture
 
 - Gray lines run from left to right. A card waits for all the cards whose lines lead to it.
@@ -127,7 +141,9 @@ stop the command with a panic. That this doesn't happen is only tested.
   one joins all the jobs of just the platforms that its two cards share.
 
 **Proved.** A card's label has one dot for each of its jobs, with that job's status, and names each
-failed one in full.
+failed one in full, even if its title is shortened. Given a limit, the name or step in the label's
+title is left alone if it fits, and is otherwise cut to exactly that many characters, as above. With
+no limit it's left alone. Only a whole platform or shard, in brackets, may follow it.
 
 **Only tested.** The check and the proofs start from the pipeline as it was read, and stop at the
 diagram and its labels. The rest is tested, mostly on generated pipelines:
@@ -139,7 +155,9 @@ diagram and its labels. The rest is tested, mostly on generated pipelines:
   jobs. Where a stray wait sets one apart, it folds only if it's left side by side with the rest.
 - Matching shards do fold, as a slow model of the rule says, and their dots are in order.
 - A release with 40 shards in each batch gets as many cards and arrows as with 2.
-- A folded card has the right title.
+- A folded card's title has the right brackets.
+- `--shorten` reaches every card, narrows it, and changes no block, fold, arrow or dot.
+  test/read_back.py compares both outputs with and without it.
 - A pipeline gets arrows only if it can't nest, and no wait that an arrow stands for is redundant.
   The way that a tangle is cut is a heuristic, so fewer arrows may be possible.
 - Statuses, the order of the file and implied waits don't change the blocks, folds or arrows.

@@ -127,9 +127,9 @@ ends with "(each on its own platform)". A batch is written there as its first jo
 
 ## What's proved, checked and tested
 
-**Checked on every run.** The diagram is found by heuristics, and then checked. It's proved that
-one which passes has these properties, and that the command draws no other. One that failed would
-stop the command with a panic. That this doesn't happen is only tested.
+**Checked on every run.** The command checks each diagram before it draws it, and stops with a
+panic if the check fails. It's proved that a diagram which passes keeps the rules below. That every
+diagram passes is only tested.
 - Wherever the blocks or an arrow put one job after another, it really waits for it.
 - Every wait of the pipeline can be followed through the blocks and arrows.
 - Each job is on one card, once.
@@ -140,26 +140,30 @@ stop the command with a panic. That this doesn't happen is only tested.
 - A solid arrow's ends are each one whole card, or all of one platform's jobs on a card. A dashed
   one joins all the jobs of just the platforms that its two cards share.
 
-**Proved.** A card's label has one dot for each of its jobs, with that job's status, and names each
-failed one in full, even if its title is shortened. Given a limit, the name or step in the label's
-title is left alone if it fits, and is otherwise cut to exactly that many characters, as above. With
-no limit it's left alone. Only a whole platform or shard, in brackets, may follow it.
+**Proved.** A card's *label* is its title, dots and failures, before they're drawn or printed.
+- It has one dot for each of the card's jobs, with that job's status.
+- It names each failed job in full, even if its title is shortened.
+- The name or step in its title is whole, unless it's over the `--shorten` limit. Then it's cut to
+  exactly that many characters, as "Long titles" describes.
 
 **Only tested.** The check and the proofs start from the pipeline as it was read, and stop at the
 diagram and its labels. The rest is tested, mostly on generated pipelines:
 - Reading the file keeps each job's name, status and waits. Splitting a name into its step, platform
   and shard is tested too, and the check on folds takes those as given.
-- The SVG and the outline show what the diagram holds. test/read_back.py recovers the ordering and
-  each job's status from both, for up to about 1,000 jobs, and src/outline.tests reads outlines too.
+- The SVG and the outline show the diagram's waits, dots and failures. The tests read them back from
+  both, for up to about 1,000 jobs, whose names spell out their steps, platforms and shards. If a
+  name doesn't, or two shortened titles look alike, the outline may not show which dot an extra
+  wait is about.
 - Matching chains do fold, whether they nest, are tangled inside, or all wait for the same other
   jobs. Where a stray wait sets one apart, it folds only if it's left side by side with the rest.
 - Matching shards do fold, as a slow model of the rule says, and their dots are in order.
 - A release with 40 shards in each batch gets as many cards and arrows as with 2.
-- A folded card's title has the right brackets.
+- The brackets after a title have the right platform or shard, whole.
 - `--shorten` reaches every card, narrows it, and changes no block, fold, arrow or dot.
   test/read_back.py compares both outputs with and without it.
 - A pipeline gets arrows only if it can't nest, and no wait that an arrow stands for is redundant.
   The way that a tangle is cut is a heuristic, so fewer arrows may be possible.
 - Statuses, the order of the file and implied waits don't change the blocks, folds or arrows.
 - Cards don't overlap, and no line crosses one.
-- `--out` doesn't replace the pipeline's own file, or leave a part of a diagram.
+- `--out` doesn't leave a part of a diagram, or replace the pipeline's own file. But it can't
+  recognize that file if it comes through a pipe or `<>`, as in `cat in | tmp/main -o in`.

@@ -72,3 +72,79 @@ These follow the rules as written, or are gaps that README.md or NOTES.md names,
   different waits. That's because the shard's last occurrence is taken out. Stating the step avoids it.
 - **`cat in | tmp/main -o in` replaces the pipeline with its picture**, and exits with 0.
 - **A failed job whose name is just U+200B is accepted**, and shows as `✗` with no visible name.
+
+## 2027-01-08, a second review, of d2eff8c
+
+The code is the same as above, so I looked elsewhere. I found no panic, lost file or wrong nesting.
+There are three more small bugs, all about the text of names.
+
+**Tried**, all on the built program:
+- The geometry of about 30,000 generated pictures, with stated steps, platforms and shards, and
+  repeated steps. No frames overlap, no rail passes through another fold's frame, rails that touch
+  add no wait, and no arrow runs over a dot, or along a rail or an unrelated arrow. In about 1 in 100,
+  an arrow crosses a caption.
+- 60,000 generated releases with 1, 2 and 5 shards, to see that each step is one card.
+- Names with punctuation outside ASCII, right-to-left scripts, emoji and U+FFFE, some in Chromium.
+- A byte order mark, UTF-16, nulls, wrong types, deep JSON and a cycle of 3,000 jobs.
+- A full or closed output, input from a named pipe or from partway through a file, odd names for
+  `--out`, its file's permissions, and 20 runs that save to one file at once.
+- About 20 more shapes for time, mostly with shards that don't all fold. The slowest were a chain of
+  1,500 jobs with a side job on each (15 seconds), and 18,000 sharded jobs (12).
+
+### Bugs, worst first
+
+**1. With right-to-left names, a caption puts numbers by the wrong shards, and an extra wait reads
+backward.** Open this pipeline's SVG in Chromium:
+
+```json
+{"jobs": [
+  {"name": "repack-localized-installer-Deutsch", "shard": "Deutsch"},
+  {"name": "repack-localized-installer-עברית", "shard": "עברית"},
+  {"name": "repack-localized-installer-العربية", "shard": "العربية"}
+]}
+```
+
+Dot 2 is the Hebrew job and dot 3 the Arabic one, and README.md says that the caption explains the
+numbers. From left to right, it shows `1:Deutsch`, then `2:` joined to the Arabic word, then `:3`,
+then the Hebrew word. So dot 2 reads as the Arabic job's status. The file has the characters in the
+right order, and hovering names the right job.
+
+The outline has the same fault where it's read in a browser, as a CI log is:
+
+```json
+{"jobs": [
+  {"name": "בנייה"},
+  {"name": "מפתח"},
+  {"name": "בדיקה", "needs": ["בנייה"]},
+  {"name": "חתימה", "needs": ["בנייה", "מפתח"]}
+]}
+```
+
+The extra wait is that the fourth job waits for the second. Chromium shows the fourth on the left,
+with `→` pointing at the second. README.md says that the job on the right waits for the one on the
+left, so that's the opposite wait.
+
+**2. A platform or shard isn't found next to punctuation or a space that's outside ASCII.** With
+`--text`:
+
+```json
+{"jobs": [{"name": "构建（linux）"}, {"name": "构建（mac）"}]}
+```
+
+These should fold, as they do with ASCII brackets, since README.md says that a job's platform is
+whichever `platforms` are words of its name. They get a card each, with no warning. So do
+`测试：linux` and `测试：mac`, `build—linux` and `build—mac` (even with `platform` stated), and
+`build linux` and `build mac` with no-break spaces. With `--shards`, so do `test—1` and `test—2`.
+
+**3. The picture repeats a stated shard that's in the name, if the shard is also a platform's word.**
+`{"jobs": [{"name": "apk-x86", "shard": "x86"}]}` should be titled `apk-x86`, since NOTES.md adds only
+a platform or shard "that isn't in it". The card says `apk-x86 [x86]`.
+
+### For the owner to decide
+
+- **A stated shard doesn't fold if it has a platform's word in it.** `repack-mac-de`, `repack-mac-fr`
+  and `repack-mac-ja-JP-mac`, with their locales stated as shards, give a card for the first two and
+  another for the third, as though it had different waits. `apk-x86` and `apk-x86_64` fold as they
+  are, but not once `x86` and `x86_64` are stated as their shards. This follows README.md, which takes
+  the platform out first. Stating both the platform and the step avoids it. Should a stated shard
+  come out first?

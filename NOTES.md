@@ -1,10 +1,7 @@
 # Notes
 
 ## Open questions
-- Should `--shorten` shorten the title of a failed job that has a card to itself? A failure has to
-  be named in full, and a title can't be longer than N. We keep both rules: the title is shortened,
-  and the whole name follows as on a folded card, so that card stays wide. The alternative is to
-  leave its title whole.
+None.
 
 ## Rules that must always hold
 1. The diagram never shows a job waiting for one that it doesn't really wait for.

@@ -345,7 +345,7 @@ test "an extra wait keeps its whole names" with scenarios {
     │  │  ├─ ○○ build
     │  │  └─ ○○ packa…ller
     │  └─ ○ publish
-    └─ ○ refer…nual
+    └─ ○ refer…nual  JOBS: reference-manual
     extra waits
       build-linux → reference-manual
 
@@ -416,4 +416,83 @@ test "--shorten takes only a whole number from 5 to 1,000" with scenarios {
     result = run_command("--text --shorten {value}", input: `{"jobs": [{"name": "checkout"}]}`)
     expect result.exit_code == 2 and result.stdout == "" and result.stderr.contains("--shorten")
   })
+}
+
+test "a folded card lists its jobs if an extra wait's name doesn't show its dot" with scenarios {
+  jobs: List<Text> = [
+    `{"name": "job 1", "step": "build", "platform": "mac", "status": "passed"}`,
+    `{"name": "job 2", "step": "build", "platform": "linux", "status": "failed"}`,
+    `{"name": "publish", "needs": ["job 1", "job 2"]}`,
+    `{"name": "key"}`,
+    `{"name": "sign", "needs": ["job 2", "key"]}`,
+  ]
+
+  expect_outline("--text", jobs.join(", "), """
+    Release pipeline: 5 jobs, 1 passed, 1 failed, 3 pending
+    side by side
+    ├─ in order
+    │  ├─ on each of linux, mac
+    │  │  └─ ✗✓ build  JOBS: job 2, job 1  FAILED: job 2
+    │  └─ ○ publish
+    └─ in order
+       ├─ ○ key
+       └─ ○ sign
+    extra waits
+      job 2 → sign
+
+    """)
+}
+
+test "a shortened card lists its job if an extra wait names it" with scenarios {
+  jobs: List<Text> = [
+    `{"name": "test-unit-suite", "status": "running"}`,
+    `{"name": "test-perf-suite", "status": "passed"}`,
+    `{"name": "publish", "needs": ["test-unit-suite", "test-perf-suite"]}`,
+    `{"name": "key"}`,
+    `{"name": "report", "needs": ["test-unit-suite", "key"]}`,
+  ]
+
+  expect_outline("--text --shorten 11", jobs.join(", "), """
+    Release pipeline: 5 jobs, 1 passed, 1 running, 3 pending
+    side by side
+    ├─ in order
+    │  ├─ side by side
+    │  │  ├─ ✓ test-…suite
+    │  │  └─ ▶ test-…suite  JOBS: test-unit-suite
+    │  └─ ○ publish
+    └─ in order
+       ├─ ○ key
+       └─ ○ report
+    extra waits
+      test-unit-suite → report
+
+    """)
+}
+
+test "a card's list has the quotes and batches of an extra wait" with scenarios {
+  jobs: List<Text> = [
+    `{"name": "models, views", "step": "test", "shard": "1"}`,
+    `{"name": "controllers", "step": "test", "shard": "2"}`,
+    `{"name": "lint"}`,
+    `{"name": "key"}`,
+    `{"name": "publish", "needs": ["models, views", "controllers", "lint"]}`,
+    `{"name": "report", "needs": ["models, views", "controllers", "key"]}`,
+  ]
+
+  expect_outline("--text", jobs.join(", "), """
+    Release pipeline: 6 jobs, 6 pending
+    side by side
+    ├─ in order
+    │  ├─ side by side
+    │  │  ├─ for each of 1, 2
+    │  │  │  └─ ○○ test  JOBS: "models, views" (batch of 2)
+    │  │  └─ ○ lint
+    │  └─ ○ publish
+    └─ in order
+       ├─ ○ key
+       └─ ○ report
+    extra waits
+      "models, views" (batch of 2) → report
+
+    """)
 }

@@ -1,7 +1,7 @@
 import json
 import random
 import ./pipeline { Entry, Source }
-import ./samples { all_orderings, id_of, random_release, sketch }
+import ./samples { all_orderings, disguised, id_of, random_release, sketch }
 
 fn outline_of(release: Pipeline) -> Text { render(release, Diagram(release)) }
 
@@ -105,14 +105,17 @@ data Reading { dots: List<(Text, Text)> = [], waits: List<(Text, Text)> = [] }
 
 data TreeLine { depth: Int, words: Text }
 
-fn read_outline(text: Str) -> Reading {
-  (tree, extra) = text.cut_text("extra waits\n")
-  lines = tree.lines()[1..].map(line => {
+fn read_tree(tree: Str) -> List<TreeLine> {
+  tree.lines()[1..].map(line => {
     (branches, rest) = line.cut_text("─ ")
     words = rest else return TreeLine { depth: 0, words: line }
     TreeLine { depth: branches.char_count().ceil_div(3), words }
   })
+}
 
+fn read_outline(text: Str) -> Reading {
+  (tree, extra) = text.cut_text("extra waits\n")
+  lines = read_tree(tree)
   var reading = Reading {}, at = 0
   if not lines.is_empty() { _ = reading.add_block(lines, edit at, []) }
   expect at == lines.size
@@ -200,4 +203,98 @@ fn expect_reads_back(release: Pipeline) {
 
 test "an outline reads back as its pipeline's ordering, and each job's own status" (seed: u32) {
   expect_reads_back(random_release(seed))
+}
+
+// What an outline says about one batch of dots, or one dot outside a shard fold. `parts` has the
+// step, platform and shard of its first dot, or the title of a card that isn't folded.
+data SeenBatch { listed: Text?, parts: List<Text> }
+
+fn words_of(name: Str) -> List<Text> {
+  name.split_in(ascii_set(".:")).map(word => "{word}").sorted()
+}
+
+// Returns the batches of each card, in reading order.
+fn read_batches(tree: Str) -> List<List<SeenBatch>> {
+  var cards = List<List<SeenBatch>>(), around = List<Text>()
+  for line in read_tree(tree) {
+    around.truncate(line.depth)
+    around.push(line.words.trim_suffix(", in order"))
+    if not Status.all.any(status => line.words.starts_with(symbol_of(status))) { continue }
+
+    (_, some(rest)) = line.words.cut_text("  FAILED: ").0.cut(' ') else panic("a card has a title")
+    (title, listed) = rest.cut_text("  JOBS: ")
+    var shared_parts = title.trim_suffix("]").split_text(" [").map(part => "{part}")
+    var platforms: List<List<Text>> = [[]]
+    for block in around {
+      if block.strip_prefix("for each of ") is some(all) { shared_parts.push(read_list(all)[0]) }
+      if block.strip_prefix("on each of ") is some(all) {
+        platforms = read_list(all).map(platform => [platform])
+      }
+    }
+
+    cards.push(List.filled_by(platforms.size, at => SeenBatch {
+      listed: listed.map(all => read_list(all)[at]),
+      parts: (shared_parts + platforms[at]).sorted(),
+    }))
+  }
+
+  cards
+}
+
+// Returns each card and batch that a reader could take a name in an extra wait to be about.
+fn places_of(named: Str, cards: [List<SeenBatch>]) -> List<(Int, Int)> {
+  name = named.cut_text(" (batch of").0
+  var places = List<(Int, Int)>()
+  for card, batches in cards {
+    for at, batch in batches {
+      is_match = if batch.listed is some(listed) {
+        listed == named
+      } else {
+        batch.parts == [name] or batch.parts == words_of(name)
+      }
+
+      if is_match { places.push((card, at)) }
+    }
+  }
+
+  places
+}
+
+fn parts_of(job: Job) -> List<Text> {
+  [job.step, job.platform else "", job.shard else ""].filter(part => part != "").sorted()
+}
+
+test "each name in an extra wait leads to just its own dots, whatever jobs are called" (seed: u32) {
+  release = disguised(each(samples.random_source(seed), samples.sharded_source(seed)), seed)
+  limit: TitleLimit? = each(none, 5, 12)
+  (jobs, drawn) = (release.jobs, Diagram(release))
+  text = render(release, drawn, limit)
+  (tree, extra) = text.cut_text("extra waits\n")
+  seen = read_batches(tree)
+  cards = drawn.root.cards()
+  var named = Set<Int>()
+  for at, line in (extra else "").lines() {
+    ends = line.trim().trim_suffix(" (each on its own platform)").split_text(" → ")
+    for side, ids in [drawn.arrows[at].from, drawn.arrows[at].to] {
+      meant = read_list(ends[side]).flat_map(name => {
+        [(card, batch)] = places_of(name, seen) else panic("{name} isn't in just one place")
+        named.add(card)
+        blocks.batches(jobs, cards[card])[batch]
+      })
+
+      expect meant == ids
+    }
+  }
+
+  // No card has a list that the rule doesn't call for.
+  for at, card in cards {
+    title = if card is [only] { jobs[only].name } else { jobs[card[0]].step }
+    is_unclear = card.size > 1 and card.any(id => {
+      parts = parts_of(jobs[id])
+      words_of(jobs[id].name) != parts or jobs.count(other => parts_of(other) == parts) > 1
+    })
+
+    is_cut = limit is some(most) and title.char_count() > most
+    expect (seen[at][0].listed is not none) == (named.has(at) and (is_cut or is_unclear))
+  }
 }

@@ -91,6 +91,36 @@ fn with_long_names(source: Source) -> Pipeline {
 
 fn lengthen(name: Str) -> Text { "prüfung-{name[..2]}-größe{name[2..]}" }
 
+// Renames some jobs, so that their names hide a part, mislead, are long, or differ only in order.
+pub fn disguised(source: Source, seed: u32) -> Pipeline {
+  var rng = random.stream(seed, 2), names = Map<Text, Text>(), jobs = List<Entry>()
+  styles = List.filled_by(10, _ => rng.below(10))
+  for at, job in source.jobs {
+    (start, shard) = job.name.cut(':')
+    (step, on) = start.cut('.')
+    number = step[1..].to_int() else panic("a step is s and a digit")
+    platform = on.map(each => "{each}")
+    ending = if shard is some(each) { ":{each}" } else { "" }
+    renamed = match if rng.chance(0.9) { styles[number] } else { rng.below(10) } {
+      0 => Entry { ..job, name: "job {at}", step: step, platform }
+      1 => Entry { ..job, name: "{step}-{at}{ending}", step: step, platform }
+      2 => Entry { ..job, name: "old{job.name}", step: step }
+      3 => Entry { ..job, step: step, platform }
+      4 | 5 => Entry { ..job, name: lengthen(job.name) }
+      6 if on is some(each) and number > 0 => Entry { ..job, name: "{each}.s{number - 1}{ending}" }
+      else => job
+    }
+
+    names[job.name] = renamed.name
+    jobs.push(Entry {
+      ..renamed,
+      needs: job.needs.map(need => names.get(need) else panic("a job follows what it needs")),
+    })
+  }
+
+  Pipeline(Source { ..source, jobs })
+}
+
 pub fn random_release(seed: u32) -> Pipeline { Pipeline(random_source(seed)) }
 
 // Makes a pipeline in which most steps run on most platforms, and a few waits break the pattern.

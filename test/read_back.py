@@ -3,6 +3,7 @@
 by where its lines start and end. The ordering that it shows has to be the pipeline's, and so does
 the one in the outline that --text prints. With --shorten, only the cards' words may differ."""
 import graphlib
+import itertools
 import json
 import math
 import os
@@ -266,15 +267,29 @@ def draw(jobs, *options):
     return subprocess.check_output([os.environ["PROGRAM"], *options], input=source)
 
 
-def shortened_line(line, limit):
-    """Returns what --shorten should make of a line of the outline."""
-    card = re.fullmatch(r"([│├└─ ]*)([✓✗▶○–⊘|]+) (\S+)(.*)", line)
-    if not card:
-        return line
-    branches, dots, title, rest = card.groups()
-    if dots == "✗" and len(title) > limit:
-        rest = f"  FAILED: {title}"
-    return f"{branches}{dots} {shortened(title, limit)}{rest}"
+def batch_names(card):
+    batches = [list(batch) for _, batch in itertools.groupby(card, platform)]
+    return [first + (f" (batch of {len(rest) + 1})" if rest else "") for first, *rest in batches]
+
+
+def shortened_outline(text, cards, limit):
+    """Yields what --shorten should make of each line. `cards` has each card's jobs, in order."""
+    extra = text.partition("extra waits\n")[2].replace(" (each on its own platform)", "")
+    named = {name.strip() for name in re.split("[,→\n]", extra)}
+    cards = iter(cards)
+    for line in text.splitlines():
+        card = re.fullmatch(r"([│├└─ ]*)([✓✗▶○–⊘|]+) (\S+)( \[.*\]|)(.*)", line)
+        if not card:
+            yield line
+            continue
+
+        branches, dots, title, brackets, rest = card.groups()
+        names = batch_names(next(cards))
+        if dots == "✗" and len(title) > limit:
+            rest = f"  FAILED: {title}"
+        if named.intersection(names) and len(title) > limit:
+            rest = f"  JOBS: {', '.join(names)}{rest}"
+        yield f"{branches}{dots} {shortened(title, limit)}{brackets}{rest}"
 
 
 def read_shape(picture, statuses, limit=None):
@@ -290,8 +305,9 @@ def read_shape(picture, statuses, limit=None):
 
 def check_shortened(jobs, statuses, limit):
     option = "--shorten", str(limit)
-    assert read_shape(draw(jobs, *option), statuses, limit) == read_shape(draw(jobs), statuses)
-    expected = [shortened_line(line, limit) for line in draw(jobs, "--text").decode().splitlines()]
+    shape = read_shape(draw(jobs), statuses)
+    assert read_shape(draw(jobs, *option), statuses, limit) == shape
+    expected = list(shortened_outline(draw(jobs, "--text").decode(), shape[0], limit))
     assert draw(jobs, "--text", *option).decode().splitlines() == expected
 
 

@@ -17,6 +17,7 @@ None.
    with 2.
 10. With `--shorten N`, no card's title has more than N characters, apart from any added brackets.
 11. Shortening changes no block, fold, arrow or dot, nor their order.
+12. From the outline alone, I can tell which dots each extra wait joins, and in which direction.
 
 ## Other rules
 - A cycle, a repeated name, a wait on a missing job, and an unknown field or status are refused. So
@@ -44,10 +45,12 @@ None.
   There are no aliases, so `mac` isn't `macos`, and `linux-x64` isn't `x64-linux`.
 - A folded job whose name is just a platform, a shard or both has the step `*`.
 - In the picture, a single job's name is followed by any stated platform or shard that isn't in it.
+- A name spells out its job's step, platform and shard only if it has any stated platform and shard,
+  and what's left without them is exactly the step. So `Xcode build for mac` doesn't spell out `build`.
 - Brackets that are part of a job's own name or step are measured and shortened with the rest.
 - The lane with the most jobs is on top, and a fold's dots are in alphabetical order of platform.
-- In an extra wait, and in the outline's lists of platforms, shards and failures, a name is quoted
-  as in JSON if it has a comma, a `→`, a `"`, "(batch of" or "(each on its own platform)".
+- In an extra wait, and in the outline's lists of platforms, shards, jobs and failures, a name is
+  quoted as in JSON if it has a comma, a `→`, a `"`, "(batch of" or "(each on its own platform)".
 - An arrow points back to the left only where folding has made a loop of cards.
 - `--out` replaces its file whole or not at all, and can't be the pipeline's own file, whether
   that's named or comes by `<`. A pipe or `<>` hides its source, so `cat in | … -o in` isn't

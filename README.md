@@ -125,6 +125,11 @@ a fold's come in the order that it lists its platforms and then its shards, with
 batches. In an extra wait, every job on the right waits for every job on the left, unless the line
 ends with "(each on its own platform)". A batch is written there as its first job and its size.
 
+Where a name in an extra wait might not lead to its dot, the card lists all its jobs in the order of
+its dots, as in `○○ build  JOBS: job 1, job 2`. That's on a card with a job that an extra wait names,
+if its title is shortened, or if it's folded and one of its jobs either has a name that doesn't spell
+out its step, platform and shard, or has the same three as another job.
+
 ## What's proved, checked and tested
 
 **Checked on every run.** The command checks each diagram before it draws it, and stops with a
@@ -151,9 +156,9 @@ diagram and its labels. The rest is tested, mostly on generated pipelines:
 - Reading the file keeps each job's name, status and waits. Splitting a name into its step, platform
   and shard is tested too, and the check on folds takes those as given.
 - The SVG and the outline show the diagram's waits, dots and failures. The tests read them back from
-  both, for up to about 1,000 jobs, whose names spell out their steps, platforms and shards. If a
-  name doesn't, or two shortened titles look alike, the outline may not show which dot an extra
-  wait is about.
+  both, for up to about 1,000 jobs, whose names spell out their steps, platforms and shards.
+- Each name in an outline's extra wait leads to just its own dots, even if names hide their parts or
+  titles are shortened, and no card lists its jobs needlessly.
 - Matching chains do fold, whether they nest, are tangled inside, or all wait for the same other
   jobs. Where a stray wait sets one apart, it folds only if it's left side by side with the rest.
 - Matching shards do fold, as a slow model of the rule says, and their dots are in order.

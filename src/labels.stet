@@ -50,6 +50,12 @@ pub fn aside(job: Job) -> Text? {
   if job.unnamed.is_empty() { none } else { "[{list(job.unnamed)}]" }
 }
 
+pub fn is_shortened(jobs: [Job], card: Card, limit: TitleLimit?) -> Bool {
+  first = jobs[card[0]]
+  whole = if card.size == 1 { first.name } else { first.step }
+  shorten(whole, limit) != whole
+}
+
 fn card_title(jobs: [Job], card: Card, limit: TitleLimit?) -> Text {
   first = jobs[card[0]]
   if card.size == 1 { return shorten(first.name, limit) }
@@ -111,7 +117,8 @@ pub fn describe(jobs: [Job], arrow: Arrow) -> Text {
   "{names(jobs, arrow.from)} → {names(jobs, arrow.to)}{note}"
 }
 
-fn names(jobs: [Job], ids: [JobId]) -> Text {
+// Names the jobs at one end of an extra wait, or on one card.
+pub fn names(jobs: [Job], ids: [JobId]) -> Text {
   named = blocks.batches(jobs, ids).map(batch => {
     first = listed(jobs[batch[0]].name)
     if batch.size == 1 { first } else { "{first} {batch_note} {batch.size})" }

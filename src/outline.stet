@@ -2,12 +2,16 @@
 import ./blocks { Block, Card }
 import ./diagram { Diagram }
 import ./labels { TitleLimit }
-import ./pipeline { Job, Pipeline, Status }
+import ./pipeline { Job, JobId, Pipeline, Status }
+
+// How cards are written. `listed` has the first job of each card that lists its jobs.
+data Wording { limit: TitleLimit? = none, listed: Set<JobId> = Set() }
 
 pub fn render(pipeline: Pipeline, diagram: Diagram, limit: TitleLimit? = none) -> Text {
   var lines: List<Text> = [heading(pipeline)]
   if not pipeline.jobs.is_empty() {
-    lines.append(block_lines(pipeline.jobs, diagram.root, limit))
+    wording = Wording { limit, listed: cards_to_list(pipeline.jobs, diagram, limit) }
+    lines.append(block_lines(pipeline.jobs, diagram.root, wording))
   }
 
   if not diagram.arrows.is_empty() { lines.push("extra waits") }
@@ -25,14 +29,36 @@ fn heading(pipeline: Pipeline) -> Text {
   text
 }
 
-fn block_lines(jobs: [Job], block: Block, limit: TitleLimit?) -> List<Text> {
+// An outline has no lines to follow and nothing to hover over. So a card that an extra wait touches
+// lists its jobs, unless their names can be matched to its dots without that.
+fn cards_to_list(jobs: [Job], diagram: Diagram, limit: TitleLimit?) -> Set<JobId> {
+  named = Set.of(diagram.arrows.flat_map(arrow => arrow.from + arrow.to))
+  if named.is_empty() { return Set() }
+
+  var counts = Map<(Text, Text?, Text?), Int>()
+  for job in jobs { counts.increment(identity(job)) }
+  touched = diagram.root.cards().filter(card => card.any(id => named.has(id)))
+  unclear = touched.filter(card => {
+    labels.is_shortened(jobs, card, limit)
+      or (card.size > 1 and card.any(id => {
+        not jobs[id].is_spelled_out or counts.get(identity(jobs[id])) != 1
+      }))
+  })
+
+  Set.of(unclear.map(card => card[0]))
+}
+
+// All that a folded card and the folds around it say about one of its dots.
+fn identity(job: Job) -> (Text, Text?, Text?) { (job.step, job.platform, job.shard) }
+
+fn block_lines(jobs: [Job], block: Block, wording: Wording) -> List<Text> {
   match block {
-    :card(card) => [card_line(jobs, card, limit)]
-    :series(stages) => branch(jobs, "in order", stages, limit)
-    :parallel(lanes) => branch(jobs, "side by side", lanes, limit)
-    :fold(inner) => fold_lines(jobs, "on", labels.platforms(jobs, inner.cards()[0]), inner, limit)
+    :card(card) => [card_line(jobs, card, wording)]
+    :series(stages) => branch(jobs, "in order", stages, wording)
+    :parallel(lanes) => branch(jobs, "side by side", lanes, wording)
+    :fold(inner) => fold_lines(jobs, "on", labels.platforms(jobs, inner.cards()[0]), inner, wording)
     :shard_fold(inner) =>
-      fold_lines(jobs, "for", labels.shards(jobs, inner.cards()[0]), inner, limit)
+      fold_lines(jobs, "for", labels.shards(jobs, inner.cards()[0]), inner, wording)
   }
 }
 
@@ -41,18 +67,18 @@ fn fold_lines(
   preposition: Str,
   variants: [Text],
   inner: Block,
-  limit: TitleLimit?,
+  wording: Wording,
 ) -> List<Text> {
   title = "{preposition} each of {labels.list(variants)}"
-  if inner is :series(stages) { return branch(jobs, "{title}, in order", stages, limit) }
-  branch(jobs, title, [inner], limit)
+  if inner is :series(stages) { return branch(jobs, "{title}, in order", stages, wording) }
+  branch(jobs, title, [inner], wording)
 }
 
-fn branch(jobs: [Job], title: Str, parts: [Block], limit: TitleLimit?) -> List<Text> {
+fn branch(jobs: [Job], title: Str, parts: [Block], wording: Wording) -> List<Text> {
   var lines: List<Text> = [title]
   for at, part in parts {
     (first, rest) = if at == parts.size - 1 { ("└─ ", "   ") } else { ("├─ ", "│  ") }
-    for index, line in block_lines(jobs, part, limit) {
+    for index, line in block_lines(jobs, part, wording) {
       lines.push("{if index == 0 { first } else { rest }}{line}")
     }
   }
@@ -60,10 +86,11 @@ fn branch(jobs: [Job], title: Str, parts: [Block], limit: TitleLimit?) -> List<T
   lines
 }
 
-fn card_line(jobs: [Job], card: Card, limit: TitleLimit?) -> Text {
-  label = labels.of(jobs, card, limit)
+fn card_line(jobs: [Job], card: Card, wording: Wording) -> Text {
+  label = labels.of(jobs, card, wording.limit)
   batch_size = blocks.batches(jobs, card)[0].size
   batches = label.dots.chunks(batch_size).map(dots => dots.map(status => status.symbol).join(""))
-  line = "{batches.join(if batch_size > 1 { "|" } else { "" })} {label.title}"
+  var line = "{batches.join(if batch_size > 1 { "|" } else { "" })} {label.title}"
+  if wording.listed.has(card[0]) { line += "  JOBS: {labels.names(jobs, card)}" }
   if label.failures.is_empty() { line } else { "{line}  FAILED: {labels.list(label.failures)}" }
 }

@@ -37,7 +37,7 @@ test "a platform fold of one shard has that shard in its title" {
 
 test "a shard fold sits inside a platform fold, with a bar between its batches" {
   release = sketch("a.x:1 a.x:2! a.y:1! a.y:2")
-  expect block_lines(release.jobs, :fold(:shard_fold(:card([0, 1, 2, 3]))), none)
+  expect block_lines(release.jobs, :fold(:shard_fold(:card([0, 1, 2, 3]))), Wording {})
     == ["on each of x, y", "└─ for each of 1, 2", "   └─ ✓✗|✗✓ a  FAILED: a.x:2, a.y:1"]
 }
 
@@ -241,23 +241,19 @@ fn read_batches(tree: Str) -> List<List<SeenBatch>> {
   cards
 }
 
-// Returns each card and batch that a reader could take a name in an extra wait to be about.
+// Returns each card and batch that a reader could take a name in an extra wait to be about. Where
+// the name is written out, in a list or as a title, there's no need to go by its words.
 fn places_of(named: Str, cards: [List<SeenBatch>]) -> List<(Int, Int)> {
-  name = named.cut_text(" (batch of").0
-  var places = List<(Int, Int)>()
+  words = words_of(named.cut_text(" (batch of").0)
+  var written = List<(Int, Int)>(), spelled = List<(Int, Int)>()
   for card, batches in cards {
     for at, batch in batches {
-      is_match = if batch.listed is some(listed) {
-        listed == named
-      } else {
-        batch.parts == [name] or batch.parts == words_of(name)
-      }
-
-      if is_match { places.push((card, at)) }
+      if batch.listed == named or batch.parts == [named] { written.push((card, at)) }
+      if batch.listed is none and batch.parts == words { spelled.push((card, at)) }
     }
   }
 
-  places
+  if written.is_empty() { spelled } else { written }
 }
 
 fn parts_of(job: Job) -> List<Text> {

@@ -25,7 +25,8 @@ pub data Job {
   step: Text,
   platform: Text?,
   shard: Text? = none,
-  unnamed: List<Text> = [],  // a stated platform or shard that the name doesn't show
+  unnamed: List<Text> = [],     // a stated platform or shard that the name doesn't show
+  is_spelled_out: Bool = true,  // whether the name is just the step, platform and shard
   status: Status,
   needs: List<JobId>,
 }
@@ -120,6 +121,7 @@ pub fn Pipeline.new(source: Source, guess_shards: Bool = false) -> Pipeline {
       platform: parts[at].platform,
       shard: parts[at].shard,
       unnamed: parts[at].unnamed,
+      is_spelled_out: parts[at].is_spelled_out,
       status: entry.status,
       needs: Set.of(needs[at].map(need => ids[need])).keys().sorted(),
     }
@@ -128,7 +130,14 @@ pub fn Pipeline.new(source: Source, guess_shards: Bool = false) -> Pipeline {
   Pipeline { title: source.title, jobs }
 }
 
-data Parts { step: Text, platform: Text?, shard: Text?, spelling: Text, unnamed: List<Text> = [] }
+data Parts {
+  step: Text,
+  platform: Text?,
+  shard: Text?,
+  spelling: Text,
+  unnamed: List<Text> = [],
+  is_spelled_out: Bool = true,
+}
 
 // Takes what the entry states, and finds the rest in its name.
 fn Entry.parts(self, known: [Text], guess_shards: Bool) -> Parts {
@@ -150,6 +159,7 @@ fn Entry.parts(self, known: [Text], guess_shards: Bool) -> Parts {
     parts.spelling = platforms.spelling(parts.spelling, [shard])
   }
 
+  parts.is_spelled_out = parts.unnamed.is_empty() and (@step is none or @step == parts.step)
   if @step is some(step) { parts.step = step }
   parts
 }

@@ -496,3 +496,38 @@ test "a card's list has the quotes and batches of an extra wait" with scenarios 
 
     """)
 }
+
+// A browser turns around whatever is between two right-to-left words, unless a mark divides them.
+fn marked(text: Str) -> Text { "\u{200e}{text}\u{200e}" }
+
+const hebrew = "עברית"
+const arabic = "العربية"
+
+test "a caption keeps each number by its right-to-left shard" with scenarios {
+  jobs = ["Deutsch", hebrew, arabic].map(shard => {
+    "\{\"name\": \"repack-localized-installer-{shard}\", \"shard\": \"{shard}\"}"
+  })
+
+  with_tool(() => {
+    picture = run_command("", input: "\{\"jobs\": [{jobs.join(", ")}]}").stdout
+    expect picture.contains(">1:Deutsch 2:{marked(hebrew)} 3:{marked(arabic)}</text>")
+  })
+}
+
+test "an extra wait between right-to-left names points at the job that waits" with scenarios {
+  build = "בנייה"
+  key = "מפתח"
+  check = "בדיקה"
+  sign = "חתימה"
+  jobs: List<Text> = [
+    "\{\"name\": \"{build}\"}",
+    "\{\"name\": \"{key}\"}",
+    "\{\"name\": \"{check}\", \"needs\": [\"{build}\"]}",
+    "\{\"name\": \"{sign}\", \"needs\": [\"{build}\", \"{key}\"]}",
+  ]
+
+  with_tool(() => {
+    text = run_command("--text", input: "\{\"jobs\": [{jobs.join(", ")}]}").stdout
+    expect text.ends_with("extra waits\n  {marked(key)} → {marked(sign)}\n")
+  })
+}

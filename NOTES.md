@@ -1,7 +1,10 @@
 # Notes
 
 ## Open questions
-None.
+- May a direction mark go between two Arabic numbers? Marks are allowed only next to right-to-left
+  letters, but a browser also turns around a wait between jobs that are named just `١` and `٢`, or a
+  list of such shards. That breaks rules 1, 4 and 12. So we add one mark where a list or an extra
+  wait has Arabic digits, or a right-to-left script's punctuation, on both sides of a comma or arrow.
 
 ## Rules that must always hold
 1. The diagram never shows a job waiting for one that it doesn't really wait for.

@@ -130,6 +130,10 @@ its dots, as in `○○ build  JOBS: job 1, job 2`. That's on a card with a job 
 if its title is shortened, or if it's folded and one of its jobs either has a name that doesn't spell
 out its step, platform and shard, or has the same three as another job.
 
+Captions, lists and extra waits run from left to right in both outputs, whatever the script. To keep
+them so in a browser, text with right-to-left letters gets an invisible mark (U+200E) on each side.
+The marks don't count toward `--shorten`.
+
 ## What's proved, checked and tested
 
 **Checked on every run.** The command checks each diagram before it draws it, and stops with a
@@ -149,7 +153,7 @@ diagram passes is only tested.
 - It has one dot for each of the card's jobs, with that job's status.
 - It names each failed job in full, even if its title is shortened.
 - The name or step in its title is whole, unless it's over the `--shorten` limit. Then it's cut to
-  exactly that many characters, as "Long titles" describes.
+  exactly that many characters, as "Long titles" describes. Only direction marks are added around it.
 
 **Only tested.** The check and the proofs start from the pipeline as it was read, and stop at the
 diagram and its labels. The rest is tested, mostly on generated pipelines:
@@ -169,6 +173,8 @@ diagram and its labels. The rest is tested, mostly on generated pipelines:
 - A pipeline gets arrows only if it can't nest, and no wait that an arrow stands for is redundant.
   The way that a tangle is cut is a heuristic, so fewer arrows may be possible.
 - Statuses, the order of the file and implied waits don't change the blocks, folds or arrows.
+- Right-to-left names move nothing else on their line. test/reading_order.py asks a model of how
+  browsers order text, and not a browser.
 - Cards don't overlap, and no line crosses one.
 - `--out` doesn't leave a part of a diagram, or replace the pipeline's own file. But it can't
   recognize that file if it comes through a pipe or `<>`, as in `cat in | tmp/main -o in`.

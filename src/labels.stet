@@ -2,6 +2,7 @@
 import json
 import ./arrows { Arrow }
 import ./blocks { Card }
+import ./direction { isolate }
 import ./pipeline { Job, JobId, Status }
 
 // `failures` names the failed jobs that the title doesn't.
@@ -20,7 +21,7 @@ pub fn of(jobs: [Job], card: Card, limit: TitleLimit? = none) -> Label {
   // A failed job is named in full, and no other is said to have failed.
   claim every id in card {
     if jobs[id].status == :failed {
-      result.title == jobs[id].name or result.failures.has(jobs[id].name)
+      result.title == isolate(jobs[id].name) or result.failures.has(jobs[id].name)
     }
   }
 
@@ -30,17 +31,20 @@ pub fn of(jobs: [Job], card: Card, limit: TitleLimit? = none) -> Label {
 
   // The title is a name or a step that fits the limit. Only a whole platform or shard may follow.
   spec first = jobs[card[0]]
-  claim if card.size == 1 { result.title == shorten(first.name, limit) }
+  claim if card.size == 1 { result.title == isolate(shorten(first.name, limit)) }
   claim if card.size > 1 {
-    step = shorten(first.step, limit)
+    step = isolate(shorten(first.step, limit))
     result.title == step
-      or (first.platform is some(platform) and result.title == "{step} [{platform}]")
-      or (first.shard is some(shard) and result.title == "{step} [{shard}]")
+      or (first.platform is some(platform) and result.title == "{step} [{isolate(platform)}]")
+      or (first.shard is some(shard) and result.title == "{step} [{isolate(shard)}]")
   }
 
   dots = card.map(id => jobs[id].status)
   title = card_title(jobs, card, limit)
-  if card is [only] and title == jobs[only].name { return Label { title, dots, failures: [] } }
+  if card is [only] and title == isolate(jobs[only].name) {
+    return Label { title, dots, failures: [] }
+  }
+
   failures = card.filter(id => jobs[id].status == :failed).map(id => jobs[id].name)
   Label { title, dots, failures }
 }
@@ -58,15 +62,15 @@ pub fn is_shortened(jobs: [Job], card: Card, limit: TitleLimit?) -> Bool {
 
 fn card_title(jobs: [Job], card: Card, limit: TitleLimit?) -> Text {
   first = jobs[card[0]]
-  if card.size == 1 { return shorten(first.name, limit) }
+  if card.size == 1 { return isolate(shorten(first.name, limit)) }
 
-  step = shorten(first.step, limit)
+  step = isolate(shorten(first.step, limit))
   if first.platform is some(platform) and card.all(id => jobs[id].platform == first.platform) {
-    return "{step} [{platform}]"
+    return "{step} [{isolate(platform)}]"
   }
 
   if first.shard is some(shard) and card.all(id => jobs[id].shard == first.shard) {
-    return "{step} [{shard}]"
+    return "{step} [{isolate(shard)}]"
   }
 
   step
@@ -114,7 +118,7 @@ const per_platform_note = "(each on its own platform)"
 
 pub fn describe(jobs: [Job], arrow: Arrow) -> Text {
   note = if arrow.pairing == :per_platform { " {per_platform_note}" } else { "" }
-  "{names(jobs, arrow.from)} → {names(jobs, arrow.to)}{note}"
+  direction.join([names(jobs, arrow.from), names(jobs, arrow.to)], " → ") + note
 }
 
 // Names the jobs at one end of an extra wait, or on one card.
@@ -124,13 +128,13 @@ pub fn names(jobs: [Job], ids: [JobId]) -> Text {
     if batch.size == 1 { first } else { "{first} {batch_note} {batch.size})" }
   })
 
-  named.join(", ")
+  direction.join(named, ", ")
 }
 
-pub fn list(items: [Text]) -> Text { items.map(item => listed(item)).join(", ") }
+pub fn list(items: [Text]) -> Text { direction.join(items.map(item => listed(item)), ", ") }
 
 // Quotes a name that could be taken for the punctuation around it, and so for other names.
 fn listed(name: Str) -> Text {
   is_ambiguous = [",", "→", `"`, batch_note, per_platform_note].any(mark => name.contains(mark))
-  if is_ambiguous { json.quote(name) } else { name }
+  if is_ambiguous { isolate(json.quote(name)) } else { isolate(name) }
 }

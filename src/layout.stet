@@ -3,6 +3,7 @@ import unicode
 import unicode/wrapping
 import ./blocks { Block, Card }
 import ./diagram { Diagram }
+import ./direction
 import ./grid { Grid }
 import ./labels { Label, TitleLimit }
 import ./pipeline { Job }
@@ -287,7 +288,7 @@ fn caption_entries(jobs: [Job], card: Card, axis: Axis) -> List<Text> {
 }
 
 fn numbered(names: [Text]) -> List<Text> {
-  List.filled_by(names.size, at => "{at + 1}:{names[at]}")
+  List.filled_by(names.size, at => "{at + 1}:{direction.isolate(names[at])}")
 }
 
 // A list of shards can be long, so it keeps to one column, where no arrow crosses it.

@@ -1,6 +1,7 @@
 // Writes a diagram as text, for a terminal or a log.
 import ./blocks { Block, Card }
 import ./diagram { Diagram }
+import ./direction
 import ./labels { TitleLimit }
 import ./pipeline { Job, JobId, Pipeline, Status }
 
@@ -20,7 +21,7 @@ pub fn render(pipeline: Pipeline, diagram: Diagram, limit: TitleLimit? = none) -
 }
 
 fn heading(pipeline: Pipeline) -> Text {
-  var text = "{pipeline.title}: {pipeline.jobs.size.with_noun("job", "jobs")}"
+  var text = "{direction.isolate(pipeline.title)}: {pipeline.jobs.size.with_noun("job", "jobs")}"
   for status in Status.all {
     count = pipeline.count(status)
     if count > 0 { text += ", {count} {status.name}" }

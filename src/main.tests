@@ -531,3 +531,28 @@ test "an extra wait between right-to-left names points at the job that waits" wi
     expect text.ends_with("extra waits\n  {marked(key)} → {marked(sign)}\n")
   })
 }
+
+test "the last shard of N of M folds with the rest" with scenarios {
+  jobs: List<Text> = [
+    `{"name": "build", "status": "passed"}`,
+    `{"name": "rspec 1/4", "shard": "1", "status": "passed", "needs": ["build"]}`,
+    `{"name": "rspec 2/4", "shard": "2", "status": "passed", "needs": ["build"]}`,
+    `{"name": "rspec 3/4", "shard": "3", "status": "passed", "needs": ["build"]}`,
+    `{"name": "rspec 4/4", "shard": "4", "status": "failed", "needs": ["build"]}`,
+    `{"name": "e2e (1 of 2)", "shard": "1",`
+      + `"needs": ["rspec 1/4", "rspec 2/4", "rspec 3/4", "rspec 4/4"]}`,
+    `{"name": "e2e (2 of 2)", "shard": "2",`
+      + `"needs": ["rspec 1/4", "rspec 2/4", "rspec 3/4", "rspec 4/4"]}`,
+  ]
+
+  expect_outline("--text", jobs.join(", "), """
+    Release pipeline: 7 jobs, 4 passed, 1 failed, 2 pending
+    in order
+    ├─ ✓ build
+    ├─ for each of 1, 2, 3, 4
+    │  └─ ✓✓✓✗ rspec  FAILED: rspec 4/4
+    └─ for each of 1, 2
+       └─ ○○ e2e
+
+    """)
+}

@@ -73,6 +73,17 @@ test parts_of {
   `"name": "linux/é", "shard": "é"`                          => "*|linux|é"
   `"name": "a-2", "shard": "2", "step": "run 2"`             => "run 2||2"
   `"name": "test-2"`                                         => "test-2||"
+  `"name": "2/4 node 2", "shard": "2"`                       => "node 2||2"
+  `"name": "1 of 2", "shard": "1"`                           => "*||1"
+  `"name": "t 1/4", "shard": "4"`                            => "t 1||4"
+  `"name": "t 01/4", "shard": "1"`                           => "t 01/4||1"
+  `"name": "t 1/4x", "shard": "1"`                           => "t/4x||1"
+  `"name": "t 1/", "shard": "1"`                             => "t/||1"
+  `"name": "t 1 / 4", "shard": "1"`                          => "t / 4||1"
+  `"name": "t 1-of-4", "shard": "1"`                         => "t-of-4||1"
+  `"name": "t a/4", "shard": "a"`                            => "t/4||a"
+  `"name": "t-1-linux/4", "shard": "1"`                      => "t/4|linux|1"
+  `"name": "t 4/9 os-4/3", "platform": "os-4", "shard": "4"` => "t/3|os-4|4"
 }
 
 test guessed_parts {
@@ -86,6 +97,8 @@ test guessed_parts {
   `"name": "testé2"`                           => "testé2||"
   `"name": "test (3)"`                         => "test (3)||"
   `"name": "python-3.10"`                      => "python-3||10"
+  `"name": "test 4/4"`                         => "test 4||4"
+  `"name": "test 4 of 4"`                      => "test 4 of||4"
   `"name": "test-2", "step": "test"`           => "test||"
   `"name": "test-2", "shard": "de"`            => "test-2||de"
 }
@@ -94,4 +107,29 @@ test "a platform, a shard and a step have a name's limits" {
   field = each("platform", "shard", "step")
   value = each(`""`, `" "`, `"a\nb"`, "3")
   expect parts_of("\"name\": \"a\", \"{field}\": {value}") fails Problem.malformed(_)
+}
+
+// Returns the step, platform and shard of a job with this name.
+fn stated_parts(name: Str, shard: Str, platform: Text? = none) -> (Text, Text?, Text?) {
+  job = Pipeline(Source { jobs: [Entry { name, shard, platform }] }).jobs[0]
+  (job.step, job.platform, job.shard)
+}
+
+test "every shard of a count has the same step, wherever the count is and whatever is beside it" {
+  step = each("rspec", "node 2", "2-test-1", "2/2 test")
+  between = each("/", " of ", " OF ")
+  (pattern, platform) = each(
+    ("STEP COUNT", none),
+    ("STEP [COUNT]", none),
+    ("STEP-COUNT-linux", some("linux")),
+    ("STEP (linux, COUNT)", some("linux")),
+    ("STEP(linux)COUNT", some("linux")),
+    ("mac: STEP (COUNT, x64)", some("mac-x64")),
+  )
+  for total in [1, 2, 4, 11] {
+    for shard in 1..=total {
+      name = pattern.replace("STEP", step).replace("COUNT", "{shard}{between}{total}")
+      expect stated_parts(name, "{shard}") == (step, platform, "{shard}")
+    }
+  }
 }

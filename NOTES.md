@@ -46,6 +46,8 @@
   spellings on each platform.
 - Platforms match whole words, ignoring ASCII case. Several in one name make one, as in linux-x64.
   There are no aliases, so `mac` isn't `macos`, and `linux-x64` isn't `x64-linux`.
+- In `N of M`, the `of` may be in any case. N has to be written as the shard is, so `01/4` isn't a
+  count of the shard `1`. A count that a platform has taken a part of doesn't come out.
 - A folded job whose name is just a platform, a shard or both has the step `*`.
 - In the picture, a single job's name is followed by any stated platform or shard that isn't in it.
 - A name spells out its job's step, platform and shard only if it has any stated platform and shard,

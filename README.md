@@ -57,7 +57,9 @@ A job may also state its `platform`, `shard` and `step`. A locale is just a shar
 
 A stated platform is lower-cased, and no other is looked for. Shards and steps keep their case. An
 unstated step is the name without the platform, and then without the shard's last whole-word
-occurrence.
+occurrence. But where a stated shard is all digits, and is the N of `N/M` or `N of M` in the name,
+that whole phrase comes out, or the last if there are several. N and M are whole words of digits. So
+`rspec 4/4` and `rspec (4 of 4)`, with the shard `4`, have the step `rspec`.
 
 With `--shards`, a job that states neither shard nor step takes as its shard the whole word of
 digits that ends its name once the platform is out, as in `test-linux-3` or `test-3-linux`. That's

@@ -143,7 +143,7 @@ data Parts {
 fn Entry.parts(self, known: [Text], guess_shards: Bool) -> Parts {
   stated: List<Text> = if @platform is some(platform) { [platform.lower_ascii()] } else { [] }
   sought: [Text] = if stated.is_empty() { known } else { stated }
-  found = platforms.split(@name, sought)
+  found = platforms.split(@name, sought, @shard)
   may_guess = guess_shards and @shard is none and @step is none
   var parts = Parts {
     step: found.step,
@@ -153,9 +153,9 @@ fn Entry.parts(self, known: [Text], guess_shards: Bool) -> Parts {
   }
 
   if found.platform is none { parts.unnamed.extend(stated) }
+  if @shard is some(shard) and not found.has_shard { parts.unnamed.push(shard) }
   if parts.shard is some(shard) {
-    parts.step = platforms.without_shard(parts.step, shard)
-    if parts.step == found.step { parts.unnamed.push(shard) }
+    if may_guess { parts.step = platforms.without_shard(parts.step, shard) }
     parts.spelling = platforms.spelling(parts.spelling, [shard])
   }
 

@@ -6,22 +6,34 @@ pub const usual: List<Text> = [
   "aarch64", "riscv64",
 ]
 
-// A name in two parts, so that "build-linux-x64" is the step "build" on the platform "linux-x64".
-pub data Parts { step: Text, platform: Text? }
+// A name in parts, so that "build-linux-x64" is the step "build" on the platform "linux-x64".
+pub data Parts { step: Text, platform: Text?, has_shard: Bool = false }
 
+// Where some words are in a text, in bytes.
+data Span { start: Int, end: Int }
+
+// What's left of a name as its parts come out. `origins` has each byte's place in the whole name.
+type Remainder { text: Text, origins: List<Int> }
+
+const digits = ascii_set("0123456789")
 const separators = ascii_set(" -_.,:/")
 
-// Takes out each platform that's a whole word of the name, in either case.
-pub fn split(name: Str, platforms: [Text]) -> Parts {
+// Takes out each platform that's a whole word of the name, in either case, and then a stated shard.
+pub fn split(name: Str, platforms: [Text], shard: Text? = none) -> Parts {
   require platforms.all(platform => not platform.is_empty())
 
-  var step: Text = name, found = List<Text>()
-  while find_word(step, platforms) is some((start, end)) {
-    found.push(step[start..end].lower_ascii())
-    step = close_gap(step[..start], step[end..])
+  var rest = Remainder(name), found = List<Text>()
+  while find_word(rest.text, platforms) is some(word) {
+    found.push(rest.text[word.start..word.end].lower_ascii())
+    rest.take_out(word)
   }
 
-  Parts { step: or_star(step), platform: if found.is_empty() { none } else { found.join("-") } }
+  platform = if found.is_empty() { none } else { some(found.join("-")) }
+  stated = shard else return Parts { step: rest.step(), platform }
+  counts = find_counts(name, stated).filter_map(count => rest.find_intact(count))
+  place = counts.last() else find_all(rest.text, stated).last()
+  if place is some(span) { rest.take_out(span) }
+  Parts { step: rest.step(), platform, has_shard: place is not none }
 }
 
 // Returns the whole word of digits that the step ends with.
@@ -33,17 +45,24 @@ pub fn final_number(step: Str) -> Text? {
 
 // Takes out the last place where the shard is a whole word of the step, in either case.
 pub fn without_shard(step: Str, shard: Str) -> Text {
-  for start in reverse 0..step.size {
-    if not is_in_word(step, start - 1) and end_of_word(step, start, shard) is some(end) {
-      return or_star(close_gap(step[..start], step[end..]))
-    }
-  }
-
-  step
+  var rest = Remainder(step)
+  if find_all(step, shard).last() is some(span) { rest.take_out(span) }
+  rest.step()
 }
 
-fn or_star(take step: Text) -> Text {
-  if step.is_empty() { "*" } else { step }
+// Returns each N/M or N of M in the name whose N is the shard.
+fn find_counts(name: Str, shard: Str) -> List<Span> {
+  if not shard.bytes.all(byte => byte.is_digit()) { return [] }
+  find_all(name, shard).filter_map(number => {
+    total = try after_divider(name[number.end..])
+    size = total.skip(0, digits)
+    end = name.size - total.size + size
+    if size == 0 or is_in_word(name, end) { none } else { Span { start: number.start, end } }
+  })
+}
+
+fn after_divider(text: Str) -> Str? {
+  if text.first_bytes(4).equals_no_case_ascii(" of ") { text[4..] } else { text.strip_prefix("/") }
 }
 
 // Returns the name with a * for each platform. That tells "test-linux" from "linux-test", in the
@@ -52,20 +71,32 @@ pub fn spelling(name: Str, platforms: [Text]) -> Text {
   require platforms.all(platform => not platform.is_empty())
 
   var spelled = "", rest = name
-  while find_word(rest, platforms) is some((start, end)) {
-    spelled.add("{rest[..start]}*")
-    rest = rest[end..]
+  while find_word(rest, platforms) is some(word) {
+    spelled.add("{rest[..word.start]}*")
+    rest = rest[word.end..]
   }
 
   spelled + rest
 }
 
-// Returns where the first of the words starts and ends. Of "x86" and "x86_64", the longer wins.
-fn find_word(text: [u8], words: [Text]) -> (Int, Int)? {
+// Returns each place where the word is, as a whole word.
+fn find_all(text: [u8], word: Str) -> List<Span> {
+  var spans = List<Span>()
+  for start in 0..text.size {
+    if not is_in_word(text, start - 1) and end_of_word(text, start, word) is some(end) {
+      spans.push(Span { start, end })
+    }
+  }
+
+  spans
+}
+
+// Returns where the first of the words is. Of "x86" and "x86_64", the longer wins.
+fn find_word(text: [u8], words: [Text]) -> Span? {
   for start in 0..text.size {
     if is_in_word(text, start - 1) { continue }
     ends = words.filter_map(word => end_of_word(text, start, word))
-    if ends.max() is some(end) { return (start, end) }
+    if ends.max() is some(end) { return Span { start, end } }
   }
 
   none
@@ -81,15 +112,36 @@ fn is_in_word(text: [u8], at: Int) -> Bool {
   text.get(at) is some(byte) and (byte.is_letter() or byte.is_digit() or byte >= 0x80)
 }
 
-// Joins what was on each side of a platform, without the punctuation that set it off.
-fn close_gap(before: Str, after: Str) -> Text {
+fn Remainder.new(name: Str) -> Remainder {
+  Remainder { text: name, origins: List.filled_by(name.size, at => at) }
+}
+
+fn Remainder.step(self) -> Text {
+  if @text.is_empty() { "*" } else { @text }
+}
+
+// Returns where a part of the whole name is now, unless some of it has been taken out.
+fn Remainder.find_intact(self, part: Span) -> Span? {
+  start = @origins.partition_point(origin => origin < part.start)
+  end = start + part.end - part.start
+  if @origins.get(end - 1) == part.end - 1 { Span { start, end } } else { none }
+}
+
+// Joins what's on each side of a part, without the punctuation that set it off.
+fn Remainder.take_out(edit self, part: Span) {
+  (left, right) = without_punctuation(@text[..part.start], @text[part.end..])
+  @origins.remove_range(left.size, @text.size - right.size)
+  @text = "{left}{right}"
+}
+
+fn without_punctuation(before: Str, after: Str) -> (Str, Str) {
   (left, right) = without_brackets(before, after)
   var end = left.size
   while end > 0 and separators.has(left[end - 1]) { end -= 1 }
 
   // The punctuation on the right stays only where it takes the place of some on the left.
   start = if 0 < end < before.size { 0 } else { right.skip(0, separators) }
-  "{left[..end]}{right[start..]}"
+  (left[..end], right[start..])
 }
 
 fn without_brackets(before: Str, after: Str) -> (Str, Str) {

@@ -556,3 +556,45 @@ test "the last shard of N of M folds with the rest" with scenarios {
 
     """)
 }
+
+test "a stated shard folds even if it has a platform's word in it" with scenarios {
+  jobs: List<Text> = [
+    `{"name": "repack-mac-de", "shard": "de", "status": "passed"}`,
+    `{"name": "repack-mac-ja-JP-mac", "shard": "ja-JP-mac", "status": "running"}`,
+    `{"name": "repack-mac-fr", "shard": "fr", "platform": "mac"}`,
+    `{"name": "sign-mac-de", "shard": "de", "needs": ["repack-mac-de"]}`,
+    `{"name": "sign-mac-fr", "shard": "fr", "needs": ["repack-mac-fr"]}`,
+    `{"name": "sign-mac-ja-JP-mac", "shard": "ja-JP-mac", "platform": "mac",`
+      + `"needs": ["repack-mac-ja-JP-mac"]}`,
+  ]
+
+  expect_outline("--text", jobs.join(", "), """
+    Release pipeline: 6 jobs, 1 passed, 1 running, 4 pending
+    for each of de, fr, ja-JP-mac, in order
+    ├─ ✓○▶ repack [mac]
+    └─ ○○○ sign [mac]
+
+    """)
+}
+
+test "a platform's word belongs to a stated shard only if it's wholly inside" with scenarios {
+  jobs: List<Text> = [
+    `{"name": "apk-x86", "shard": "x86", "status": "passed"}`,
+    `{"name": "apk-x86_64", "shard": "x86_64", "status": "passed"}`,
+    `{"name": "apk-arm64-v8a", "shard": "arm64-v8a", "status": "passed"}`,
+    `{"name": "t-13-os-14", "platform": "os-14", "shard": "13",`
+      + `"needs": ["apk-x86", "apk-x86_64", "apk-arm64-v8a"]}`,
+    `{"name": "t-14-os-14", "platform": "os-14", "shard": "14",`
+      + `"needs": ["apk-x86", "apk-x86_64", "apk-arm64-v8a"]}`,
+  ]
+
+  expect_outline("--text", jobs.join(", "), """
+    Release pipeline: 5 jobs, 3 passed, 2 pending
+    in order
+    ├─ for each of arm64-v8a, x86, x86_64
+    │  └─ ✓✓✓ apk
+    └─ for each of 13, 14
+       └─ ○○ t [os-14]
+
+    """)
+}

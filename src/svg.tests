@@ -40,6 +40,7 @@ test aside_of {
   `"name": "Xcode", "platform": "macOS", "shard": "de"`   => "macos, de"
   `"name": "test-linux", "shard": "3"`                    => "3"
   `"name": "test-ps5-3", "platform": "ps5", "shard": "3"` => ""
+  `"name": "apk-x86", "shard": "x86"`                     => ""
   `"name": "test (linux, x64)"`                           => ""
 }
 

@@ -84,6 +84,11 @@ test parts_of {
   `"name": "t a/4", "shard": "a"`                            => "t/4||a"
   `"name": "t-1-linux/4", "shard": "1"`                      => "t/4|linux|1"
   `"name": "t 4/9 os-4/3", "platform": "os-4", "shard": "4"` => "t/3|os-4|4"
+  `"name": "apk-x86_64", "shard": "x86"`                     => "apk|x86_64|x86"
+  `"name": "apk-arm64-v8a-linux", "shard": "arm64-v8a"`      => "apk|linux|arm64-v8a"
+  `"name": "apk-x86", "platform": "x86", "shard": "x86"`     => "apk|x86|x86"
+  `"name": "t-mac-de", "shard": "ja-JP-mac"`                 => "t-de|mac|ja-JP-mac"
+  `"name": "t-win-x86_64", "shard": "win-x86"`               => "t-win|x86_64|win-x86"
 }
 
 test guessed_parts {
@@ -132,4 +137,27 @@ test "every shard of a count has the same step, wherever the count is and whatev
       expect stated_parts(name, "{shard}") == (step, platform, "{shard}")
     }
   }
+}
+
+test "whatever words a stated shard has, they change neither the step nor the platform" {
+  word = each(platforms.usual)
+  for shard in [word, "ja-JP-{word}", "{word.upper_ascii()}-v8a", "a ({word}) b", "{word}.{word}"] {
+    expect stated_parts("repack-{shard}", shard) == ("repack", none, shard)
+    for stated in [none, some("mac")] {
+      for name in ["repack-mac-{shard}", "mac: repack ({shard})", "repack [mac, {shard}]"] {
+        expect stated_parts(name, shard, stated) == ("repack", "mac", shard)
+      }
+    }
+
+    expect stated_parts("repack-{shard}-ps5", shard, "ps5") == ("repack", "ps5", shard)
+  }
+}
+
+// Jobs are numbered by this, so it has to be the same on each platform for their chains to line up.
+test "a name's spelling is the same whether or not a word of its shard is its platform" {
+  spellings = ["mac", "linux"].map(platform => {
+    Entry { name: "a-{platform}-ja-JP-mac", platform, shard: "ja-JP-mac" }.parts([], false).spelling
+  })
+
+  expect spellings == ["a-*-*", "a-*-*"]
 }

@@ -50,6 +50,7 @@
   count of the shard `1`. A count that a platform has taken a part of doesn't come out.
 - A folded job whose name is just a platform, a shard or both has the step `*`.
 - In the picture, a single job's name is followed by any stated platform or shard that isn't in it.
+  A platform that's there only as a word of the shard doesn't count as in the name.
 - A name spells out its job's step, platform and shard only if it has any stated platform and shard,
   and what's left without them is exactly the step. So `Xcode build for mac` doesn't spell out `build`.
 - Brackets that are part of a job's own name or step are measured and shortened with the rest.

@@ -61,6 +61,10 @@ occurrence. But where a stated shard is all digits, and is the N of `N/M` or `N 
 that whole phrase comes out, or the last if there are several. N and M are whole words of digits. So
 `rspec 4/4` and `rspec (4 of 4)`, with the shard `4`, have the step `rspec`.
 
+A platform's word that's wholly inside a stated shard's last whole-word occurrence in the name
+belongs to the shard, whether or not the platform is stated. So `repack-mac-ja-JP-mac` with the shard
+`ja-JP-mac` is `repack` on `mac`, and `apk-x86` with the shard `x86` has no platform.
+
 With `--shards`, a job that states neither shard nor step takes as its shard the whole word of
 digits that ends its name once the platform is out, as in `test-linux-3` or `test-3-linux`. That's
 a guess, so state the shard or the step where it goes wrong:

@@ -149,7 +149,7 @@ fn Entry.parts(self, known: [Text], guess_shards: Bool) -> Parts {
     step: found.step,
     platform: if stated is [platform] { platform } else { found.platform },
     shard: if may_guess { platforms.final_number(found.step) } else { @shard },
-    spelling: platforms.spelling(@name, sought),
+    spelling: platforms.spelling(@name, sought, @shard),
   }
 
   if found.platform is none { parts.unnamed.extend(stated) }

@@ -19,11 +19,14 @@ const digits = ascii_set("0123456789")
 const separators = ascii_set(" -_.,:/")
 
 // Takes out each platform that's a whole word of the name, in either case, and then a stated shard.
-pub fn split(name: Str, platforms: [Text], shard: Text? = none) -> Parts {
+// A platform's word that's wholly inside the shard is the shard's.
+pub fn split(name: Str, platforms: [Text], shard: Str? = none) -> Parts {
   require platforms.all(platform => not platform.is_empty())
 
   var rest = Remainder(name), found = List<Text>()
-  while find_word(rest.text, platforms) is some(word) {
+  reserved = find_shard(name, shard)
+  while find_word(rest.text, platforms, word => rest.origin_of(word).is_inside(reserved))
+      is some(word) {
     found.push(rest.text[word.start..word.end].lower_ascii())
     rest.take_out(word)
   }
@@ -31,7 +34,7 @@ pub fn split(name: Str, platforms: [Text], shard: Text? = none) -> Parts {
   platform = if found.is_empty() { none } else { some(found.join("-")) }
   stated = shard else return Parts { step: rest.step(), platform }
   counts = find_counts(name, stated).filter_map(count => rest.find_intact(count))
-  place = counts.last() else find_all(rest.text, stated).last()
+  place = counts.last() else find_shard(rest.text, stated)
   if place is some(span) { rest.take_out(span) }
   Parts { step: rest.step(), platform, has_shard: place is not none }
 }
@@ -43,12 +46,15 @@ pub fn final_number(step: Str) -> Text? {
   if start == step.size or is_in_word(step, start - 1) { none } else { step[start..] }
 }
 
-// Takes out the last place where the shard is a whole word of the step, in either case.
+// Takes out a shard that was guessed, which is never a count or a platform.
 pub fn without_shard(step: Str, shard: Str) -> Text {
   var rest = Remainder(step)
-  if find_all(step, shard).last() is some(span) { rest.take_out(span) }
+  if find_shard(step, shard) is some(span) { rest.take_out(span) }
   rest.step()
 }
+
+// Returns the last place where the shard is a whole word.
+fn find_shard(text: Str, shard: Str?) -> Span? { find_all(text, try shard).last() }
 
 // Returns each N/M or N of M in the name whose N is the shard.
 fn find_counts(name: Str, shard: Str) -> List<Span> {
@@ -67,16 +73,18 @@ fn after_divider(text: Str) -> Str? {
 
 // Returns the name with a * for each platform. That tells "test-linux" from "linux-test", in the
 // same way on every platform.
-pub fn spelling(name: Str, platforms: [Text]) -> Text {
+pub fn spelling(name: Str, platforms: [Text], shard: Str? = none) -> Text {
   require platforms.all(platform => not platform.is_empty())
 
-  var spelled = "", rest = name
-  while find_word(rest, platforms) is some(word) {
-    spelled.add("{rest[..word.start]}*")
-    rest = rest[word.end..]
+  var spelled = "", done = 0
+  reserved = find_shard(name, shard)
+  while find_word(name[done..], platforms, word => word.moved(done).is_inside(reserved))
+      is some(word) {
+    spelled.add("{name[done..done + word.start]}*")
+    done += word.end
   }
 
-  spelled + rest
+  spelled + name[done..]
 }
 
 // Returns each place where the word is, as a whole word.
@@ -92,11 +100,12 @@ fn find_all(text: [u8], word: Str) -> List<Span> {
 }
 
 // Returns where the first of the words is. Of "x86" and "x86_64", the longer wins.
-fn find_word(text: [u8], words: [Text]) -> Span? {
+fn find_word(text: [u8], words: [Text], is_reserved: fn(Span) -> Bool) -> Span? {
   for start in 0..text.size {
     if is_in_word(text, start - 1) { continue }
     ends = words.filter_map(word => end_of_word(text, start, word))
-    if ends.max() is some(end) { return Span { start, end } }
+    end = ends.max() else continue
+    if not is_reserved(Span { start, end }) { return Span { start, end } }
   }
 
   none
@@ -112,12 +121,24 @@ fn is_in_word(text: [u8], at: Int) -> Bool {
   text.get(at) is some(byte) and (byte.is_letter() or byte.is_digit() or byte >= 0x80)
 }
 
+fn Span.moved(self, distance: Int) -> Span {
+  Span { start: @start + distance, end: @end + distance }
+}
+
+fn Span.is_inside(self, other: Span?) -> Bool {
+  other is some(outer) and outer.start <= @start and @end <= outer.end
+}
+
 fn Remainder.new(name: Str) -> Remainder {
   Remainder { text: name, origins: List.filled_by(name.size, at => at) }
 }
 
 fn Remainder.step(self) -> Text {
   if @text.is_empty() { "*" } else { @text }
+}
+
+fn Remainder.origin_of(self, part: Span) -> Span {
+  Span { start: @origins[part.start], end: @origins[part.end - 1] + 1 }
 }
 
 // Returns where a part of the whole name is now, unless some of it has been taken out.

@@ -598,3 +598,41 @@ test "a platform's word belongs to a stated shard only if it's wholly inside" wi
 
     """)
 }
+
+test "a platform or shard is found beside punctuation outside ASCII" with scenarios {
+  jobs: List<Text> = [
+    `{"name": "构建（linux）", "status": "passed"}`,
+    `{"name": "测试：linux", "status": "passed", "needs": ["构建（linux）"]}`,
+    `{"name": "sign linux", "needs": ["测试：linux"]}`,
+    `{"name": "upload—linux—1", "needs": ["sign linux"]}`,
+    `{"name": "upload—linux—2", "needs": ["sign linux"]}`,
+    `{"name": "构建（mac）", "status": "passed"}`,
+    `{"name": "测试：mac", "status": "passed", "needs": ["构建（mac）"]}`,
+    `{"name": "sign mac", "needs": ["测试：mac"]}`,
+    `{"name": "upload—mac—1", "needs": ["sign mac"]}`,
+    `{"name": "upload—mac—2", "needs": ["sign mac"]}`,
+  ]
+
+  expect_outline("--text --shards", jobs.join(", "), """
+    Release pipeline: 10 jobs, 4 passed, 6 pending
+    on each of linux, mac, in order
+    ├─ ✓✓ 构建
+    ├─ ✓✓ 测试
+    ├─ ○○ sign
+    └─ for each of 1, 2
+       └─ ○○|○○ upload
+
+    """)
+}
+
+test "a letter of another script doesn't end a word" with scenarios {
+  jobs: List<Text> = [`{"name": "构建linux"}`, `{"name": "构建mac"}`]
+
+  expect_outline("--text", jobs.join(", "), """
+    Release pipeline: 2 jobs, 2 pending
+    side by side
+    ├─ ○ 构建linux
+    └─ ○ 构建mac
+
+    """)
+}

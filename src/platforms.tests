@@ -1,3 +1,5 @@
+import unicode
+
 test "a platform is found wherever it is in a name" {
   (name, step, platform) = each(
     ("build-linux", "build", "linux"),
@@ -38,3 +40,50 @@ test "any shard leaves a step to show" (before: Text, shard: Text, after: Text) 
   step = "{before} s{shard} {after}"
   expect 0 < without_shard(step, "s{shard}").size < step.size
 }
+
+// Returns the characters of a general category. Of a long run, only the first few and the last.
+fn chars_in(category: Str, most_in_run: Int = 1000) -> List<Char> {
+  ranges = unicode.category_ranges(category) else panic("it's a category")
+  ranges.chunks(2).list().flat_map(run => {
+    codes = List.filled_by(min(run[1] - run[0], most_in_run), at => run[0] + at) + [run[1]]
+    codes.filter_map(code => Char.of(u32(code)))
+  })
+}
+
+fn ends_words(c: Char) -> [Bool; 4] {
+  [
+    split("a{c}linux", usual).platform == "linux",
+    split("linux{c}a", usual).platform == "linux",
+    split("a{c}de{c}b", usual, "de").has_shard,
+    final_number("a{c}12") == "12",
+  ]
+}
+
+test "all punctuation and spaces end a word, and outside ASCII nothing else does" {
+  for c in chars_in("P") + chars_in("Zs") { expect ends_words(c) == [true; 4] }
+  for c in chars_in(each("L", "M", "N", "S", "Cf"), most_in_run: 2) {
+    if Int(c) > 0x7f { expect ends_words(c) == [false; 4] }
+  }
+}
+
+test "any space or dash, and full-width punctuation, drops out as its ASCII form does" {
+  name = each(
+    "build linux",
+    "linux - build",
+    "build-linux-3-slow",
+    "build: linux, x64: 3",
+    "test (linux) slow",
+    "test (linux, 3)",
+    "test (py, linux, fast)",
+    "(linux) test (3 of 4)",
+  )
+  forms = chars_in("Zs").map(c => (" ", c))
+    + chars_in("Pd").map(c => ("-", c))
+    + [(":", '：'), (",", '，'), ("(", '（'), (")", '）')]
+  for (ascii, form) in forms {
+    parts = split(name.replace(ascii, "{form}"), usual, "3")
+    expect Parts { ..parts, step: parts.step.replace("{form}", ascii) } == split(name, usual, "3")
+  }
+}
+
+expect split("构建「linux」、", usual).step == "构建「」、"

@@ -46,8 +46,12 @@
   spellings on each platform.
 - Platforms match whole words, ignoring ASCII case. Several in one name make one, as in linux-x64.
   There are no aliases, so `mac` isn't `macos`, and `linux-x64` isn't `x64-linux`.
-- In `N of M`, the `of` may be in any case. N has to be written as the shard is, so `01/4` isn't a
-  count of the shard `1`. A count that a platform has taken a part of doesn't come out.
+- A symbol outside ASCII, such as `→` or an emoji, doesn't end a word.
+- Any space or dash, `_ . , : / ， ：` and a pair of `()`, `（）` or `[]` drop out of a step with the
+  part that they set off. Other punctuation stays, so `构建【linux】` has the step `构建【】`.
+- In `N of M`, the `of` may be in any case, with one space of any kind on each side. N has to be
+  written as the shard is, so `01/4` isn't a count of the shard `1`. A count that a platform has
+  taken a part of doesn't come out.
 - A folded job whose name is just a platform, a shard or both has the step `*`.
 - In the picture, a single job's name is followed by any stated platform or shard that isn't in it.
   A platform that's there only as a word of the shard doesn't count as in the name.

@@ -1,4 +1,5 @@
 // Finds the platform and the shard in a job's name.
+import unicode
 
 pub const usual: List<Text> = [
   "linux", "ubuntu", "alpine", "macos", "mac", "darwin", "osx", "windows", "win", "win32", "win64",
@@ -16,7 +17,6 @@ data Span { start: Int, end: Int }
 type Remainder { text: Text, origins: List<Int> }
 
 const digits = ascii_set("0123456789")
-const separators = ascii_set(" -_.,:/")
 
 // Takes out each platform that's a whole word of the name, in either case, and then a stated shard.
 // A platform's word that's wholly inside the shard is the shard's.
@@ -68,7 +68,14 @@ fn find_counts(name: Str, shard: Str) -> List<Span> {
 }
 
 fn after_divider(text: Str) -> Str? {
-  if text.first_bytes(4).equals_no_case_ascii(" of ") { text[4..] } else { text.strip_prefix("/") }
+  if text.strip_prefix("/") is some(total) { return total }
+  word = try after_space(text)
+  if word.first_bytes(2).equals_no_case_ascii("of") { after_space(word[2..]) } else { none }
+}
+
+fn after_space(text: Str) -> Str? {
+  var rest = text
+  if (try rest.next_char()).is_space() { rest } else { none }
 }
 
 // Returns the name with a * for each platform. That tells "test-linux" from "linux-test", in the
@@ -117,8 +124,14 @@ fn end_of_word(text: [u8], start: Size, word: Str) -> Int? {
   if is_match and not is_in_word(text, end) { end } else { none }
 }
 
+// Whether the byte at this offset belongs to a character of a word.
 fn is_in_word(text: [u8], at: Int) -> Bool {
-  text.get(at) is some(byte) and (byte.is_letter() or byte.is_digit() or byte >= 0x80)
+  byte = text.get(at) else return false
+  if byte < 0x80 { return byte.is_letter() or byte.is_digit() }
+
+  // Only a character's first byte can be decoded.
+  (c, _) = text.decode_char(at) else return is_in_word(text, at - 1)
+  not (c.is_space() or unicode.category(c).label.starts_with("P"))
 }
 
 fn Span.moved(self, distance: Int) -> Span {
@@ -157,20 +170,22 @@ fn Remainder.take_out(edit self, part: Span) {
 
 fn without_punctuation(before: Str, after: Str) -> (Str, Str) {
   (left, right) = without_brackets(before, after)
-  var end = left.size
-  while end > 0 and separators.has(left[end - 1]) { end -= 1 }
+  kept = unicode.split_suffix_where(left, is_separator).0
 
   // The punctuation on the right stays only where it takes the place of some on the left.
-  start = if 0 < end < before.size { 0 } else { right.skip(0, separators) }
-  (left[..end], right[start..])
+  if 0 < kept.size < before.size { return (kept, right) }
+  (kept, unicode.split_prefix_where(right, is_separator).1)
+}
+
+fn is_separator(c: Char) -> Bool {
+  c is '_' | '.' | ',' | '，' | ':' | '：' | '/'
+    or unicode.category(c) is :space_separator | :dash_punctuation
 }
 
 fn without_brackets(before: Str, after: Str) -> (Str, Str) {
-  for (open, close) in [("(", ")"), ("[", "]")] {
-    if before.strip_suffix(open) is some(left) and after.strip_prefix(close) is some(right) {
-      return (left, right)
-    }
+  var left = before, right = after
+  match (left.next_back(), right.next_char()) {
+    (some('(' | '（'), some(')' | '）')) | (some('['), some(']')) => (left, right)
+    else => (before, after)
   }
-
-  (before, after)
 }

@@ -4,7 +4,12 @@
 - May a direction mark go between two Arabic numbers? Marks are allowed only next to right-to-left
   letters, but a browser also turns around a wait between jobs that are named just `١` and `٢`, or a
   list of such shards. That breaks rules 1, 4 and 12. So we add one mark where a list or an extra
-  wait has Arabic digits, or a right-to-left script's punctuation, on both sides of a comma or arrow.
+  wait has Arabic digits, or a right-to-left script's punctuation, on both sides of a comma or
+  arrow.
+- Should a card list its jobs if a name could be split in two ways? With their first words stated as
+  platforms, `linux-mac-cross` and `mac-linux-cross` each spell out their own parts, but also seem
+  to spell out the other's. So the outline falls short of rule 12 for an extra wait on either. We
+  keep to the cases in README.md, since no other card may get a list.
 
 ## Rules that must always hold
 1. The diagram never shows a job waiting for one that it doesn't really wait for.
@@ -56,7 +61,8 @@
 - In the picture, a single job's name is followed by any stated platform or shard that isn't in it.
   A platform that's there only as a word of the shard doesn't count as in the name.
 - A name spells out its job's step, platform and shard only if it has any stated platform and shard,
-  and what's left without them is exactly the step. So `Xcode build for mac` doesn't spell out `build`.
+  and what's left without them is exactly the step. So `Xcode build for mac` doesn't spell out
+  `build`.
 - Brackets that are part of a job's own name or step are measured and shortened with the rest.
 - The lane with the most jobs is on top, and a fold's dots are in alphabetical order of platform.
 - In an extra wait, and in the outline's lists of platforms, shards, jobs and failures, a name is

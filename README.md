@@ -63,8 +63,8 @@ that whole phrase comes out, or the last if there are several. N and M are whole
 `rspec 4/4` and `rspec (4 of 4)`, with the shard `4`, have the step `rspec`.
 
 A platform's word that's wholly inside a stated shard's last whole-word occurrence in the name
-belongs to the shard, whether or not the platform is stated. So `repack-mac-ja-JP-mac` with the shard
-`ja-JP-mac` is `repack` on `mac`, and `apk-x86` with the shard `x86` has no platform.
+belongs to the shard, whether or not the platform is stated. So `repack-mac-ja-JP-mac` with the
+shard `ja-JP-mac` is `repack` on `mac`, and `apk-x86` with the shard `x86` has no platform.
 
 With `--shards`, a job that states neither shard nor step takes as its shard the whole word of
 digits that ends its name once the platform is out, as in `test-linux-3` or `test-3-linux`. That's
@@ -133,13 +133,13 @@ batches. In an extra wait, every job on the right waits for every job on the lef
 ends with "(each on its own platform)". A batch is written there as its first job and its size.
 
 Where a name in an extra wait might not lead to its dot, the card lists all its jobs in the order of
-its dots, as in `○○ build  JOBS: job 1, job 2`. That's on a card with a job that an extra wait names,
-if its title is shortened, or if it's folded and one of its jobs either has a name that doesn't spell
-out its step, platform and shard, or has the same three as another job.
+its dots, as in `○○ build  JOBS: job 1, job 2`. That's on a card with a job that an extra wait
+names, if its title is shortened, or if it's folded and one of its jobs either has a name that
+doesn't spell out its step, platform and shard, or has the same three as another job.
 
 Captions, lists and extra waits run from left to right in both outputs, whatever the script. To keep
-them so in a browser, text with right-to-left letters gets an invisible mark (U+200E) on each side.
-The marks don't count toward `--shorten`.
+them so in a browser, text with right-to-left letters may get an invisible mark (U+200E) on each
+side. The marks don't count toward `--shorten`.
 
 ## What's proved, checked and tested
 
@@ -160,7 +160,7 @@ diagram passes is only tested.
 - It has one dot for each of the card's jobs, with that job's status.
 - It names each failed job in full, even if its title is shortened.
 - The name or step in its title is whole, unless it's over the `--shorten` limit. Then it's cut to
-  exactly that many characters, as "Long titles" describes. Only direction marks are added around it.
+  exactly that many characters, as "Long titles" describes. Any direction marks go outside it.
 
 **Only tested.** The check and the proofs start from the pipeline as it was read, and stop at the
 diagram and its labels. The rest is tested, mostly on generated pipelines:
@@ -169,7 +169,8 @@ diagram and its labels. The rest is tested, mostly on generated pipelines:
 - The SVG and the outline show the diagram's waits, dots and failures. The tests read them back from
   both, for up to about 1,000 jobs, whose names spell out their steps, platforms and shards.
 - Each name in an outline's extra wait leads to just its own dots, even if names hide their parts or
-  titles are shortened, and no card lists its jobs needlessly.
+  titles are shortened, and no other card lists its jobs. That leaves out names that could be split
+  in two ways (see NOTES.md).
 - Matching chains do fold, whether they nest, are tangled inside, or all wait for the same other
   jobs. Where a stray wait sets one apart, it folds only if it's left side by side with the rest.
 - Matching shards do fold, as a slow model of the rule says, and their dots are in order.

@@ -1,16 +1,5 @@
 # Notes
 
-## Open questions
-- May a direction mark go between two Arabic numbers? Marks are allowed only next to right-to-left
-  letters, but a browser also turns around a wait between jobs that are named just `١` and `٢`, or a
-  list of such shards. That breaks rules 1, 4 and 12. So we add one mark where a list or an extra
-  wait has Arabic digits, or a right-to-left script's punctuation, on both sides of a comma or
-  arrow.
-- Should a card list its jobs if a name could be split in two ways? With their first words stated as
-  platforms, `linux-mac-cross` and `mac-linux-cross` each spell out their own parts, but also seem
-  to spell out the other's. So the outline falls short of rule 12 for an extra wait on either. We
-  keep to the cases in README.md, since no other card may get a list.
-
 ## Rules that must always hold
 1. The diagram never shows a job waiting for one that it doesn't really wait for.
 2. Every wait in my pipeline can be followed in the diagram, through blocks and extra arrows.
@@ -25,49 +14,62 @@
    with 2.
 10. With `--shorten N`, no card's title has more than N characters, apart from any added brackets.
 11. Shortening changes no block, fold, arrow or dot, nor their order.
-12. From the outline alone, I can tell which dots each extra wait joins, and in which direction.
+12. From the outline alone, I can tell which dots each extra wait joins, and in which direction. The
+    limit is a name that could be split in two ways, which gets no `JOBS:` list. With their first
+    words stated as platforms, `linux-mac-cross` and `mac-linux-cross` each seem to spell out the
+    other's parts.
 
 ## Other rules
+
+### Reading and saving
 - A cycle, a repeated name, a wait on a missing job, and an unknown field or status are refused. So
-  is a name, title, platform, shard or step that's blank or has a control character.
-- Failed jobs don't change the exit code, and statuses don't change the nesting or the folding.
-- The order of the jobs in the file doesn't change the output.
-- A wait that other waits imply gets no arrow.
-- Where jobs nest exactly, they're drawn that way, even if an arrow would let more of them fold.
-  Where they don't, the cut with the fewest cards wins, of those that are tried, and arrows only
-  break a tie. So each step is one card if all platforms have the same steps and waits, and each
-  wait is on the job's own platform or on all of them.
-- A chain folds whole or not at all, and has to be on one platform. So platform folds don't hold
-  platform folds, and a platform with an extra step or shard gets its own row. Once a tangle is cut,
-  each piece counts as a chain. Waits on jobs outside a chain don't stop a platform fold.
+  is a name, title, platform, shard or step that has a control character, or nothing but spaces. A
+  name of only invisible characters, such as U+200B, is accepted.
+- Failed jobs don't change the exit code, and the order of the jobs in the file doesn't change the
+  output.
+
+### Splitting a name
+- Case is ignored in finding platforms, and in finding and sorting shards, but only for A to Z. Even
+  so, `de` and `DE` are two shards, and `DE` goes first.
+- Several platforms in one name make one, as in `linux-x64`. There are no aliases, so `mac` isn't
+  `macos`, and `linux-x64` isn't `x64-linux`.
+- A symbol outside ASCII, such as `→` or an emoji, doesn't end a word.
+- Any space or dash, `_ . , : / ， ：` and a pair of `()`, `（）` or `[]` drop out of a step with the
+  part that they set off. Other punctuation stays, so `构建【linux】` has the step `构建【】`. What's
+  left closes up, so `test(linux)1` becomes `test1`, and its shard isn't found.
+- In `N of M`, the `of` may be in any case, with one space of any kind on each side. N has to be
+  written as the shard is, so `01/4` isn't a count of the shard `1`. A count that a platform has
+  taken a part of doesn't come out.
+- A folded job whose name is just a platform, a shard or both has the step `*`.
+
+### Nesting and folding
+- Jobs that nest exactly are drawn that way, even if an arrow would let more of them fold. For a
+  tangle, the cut with the fewest cards wins, of those that are tried, and arrows only break a tie.
+  So each step is one card if all platforms have the same steps and waits, and each wait is on the
+  job's own platform or on all of them.
+- A chain folds by platform whole or not at all, and has to be on one platform. So platform folds
+  don't hold platform folds, and a platform with an extra step or shard gets its own row. Once a
+  tangle is cut, each piece counts as a chain. Waits on jobs outside a chain don't stop the fold.
+- Matching chains that run side by side, with no other waits, always fold by platform, even if
+  they're tangled inside. If they have one step twice, as in `test-linux` and `linux-test`, that
+  takes the same spellings on each platform.
 - Shards fold before any tangle is cut, and a cut never splits a shard fold. A wait that's about
   only some of its steps gets an arrow.
 - Shards don't fold if their chains are tangled inside, as when each has `c` after `a` and `b`, and
   `d` after just `b`, since an arrow between batches would invent waits. Nor do they fold if they
   wait for each other through an outside job.
-- Case is ignored in finding and sorting shards. But `de` and `DE` are two, and `DE` goes first.
-- Matching chains that run side by side, with no other waits, always fold, even if they're tangled
-  inside. If they have one step twice, as in `test-linux` and `linux-test`, that takes the same
-  spellings on each platform.
-- Platforms match whole words, ignoring ASCII case. Several in one name make one, as in linux-x64.
-  There are no aliases, so `mac` isn't `macos`, and `linux-x64` isn't `x64-linux`.
-- A symbol outside ASCII, such as `→` or an emoji, doesn't end a word.
-- Any space or dash, `_ . , : / ， ：` and a pair of `()`, `（）` or `[]` drop out of a step with the
-  part that they set off. Other punctuation stays, so `构建【linux】` has the step `构建【】`.
-- In `N of M`, the `of` may be in any case, with one space of any kind on each side. N has to be
-  written as the shard is, so `01/4` isn't a count of the shard `1`. A count that a platform has
-  taken a part of doesn't come out.
-- A folded job whose name is just a platform, a shard or both has the step `*`.
+
+### The picture and the outline
+- The lane with the most jobs is on top, and a fold's dots are in alphabetical order of platform.
+- An arrow points back to the left only where folding has made a loop of cards.
 - In the picture, a single job's name is followed by any stated platform or shard that isn't in it.
   A platform that's there only as a word of the shard doesn't count as in the name.
 - A name spells out its job's step, platform and shard only if it has any stated platform and shard,
   and what's left without them is exactly the step. So `Xcode build for mac` doesn't spell out
   `build`.
 - Brackets that are part of a job's own name or step are measured and shortened with the rest.
-- The lane with the most jobs is on top, and a fold's dots are in alphabetical order of platform.
 - In an extra wait, and in the outline's lists of platforms, shards, jobs and failures, a name is
   quoted as in JSON if it has a comma, a `→`, a `"`, "(batch of" or "(each on its own platform)".
-- An arrow points back to the left only where folding has made a loop of cards.
-- `--out` replaces its file whole or not at all, and can't be the pipeline's own file, whether
-  that's named or comes by `<`. A pipe or `<>` hides its source, so `cat in | … -o in` isn't
-  refused.
+- A browser would turn around a wait between jobs that are named just `١` and `٢`. So a list or an
+  extra wait gets one direction mark where it has Arabic digits, or a right-to-left script's
+  punctuation, on both sides of a comma or arrow.

@@ -27,8 +27,9 @@ With no file it reads standard input, and with no `-o` it prints. It exits with 
 the pipeline, 2 for a wrong option or unreadable input, and 3 if it can't write. A thousand jobs
 usually take under a second. But time grows with the cube of a deep tangle's size, as when each job
 of one long chain waits for its twin in another. The worst that we could devise take about 1 second
-for 300 jobs, 5 for 600 and 22 for 1,000. A shard fold counts as one job in a tangle, so six platforms
-with 1,000 shards and 500 locales, or 12,500 jobs, take under 2 seconds.
+for 300 jobs, 5 for 600 and 22 for 1,000. Those times are for jobs with no platform. With one, a
+deep tangle can take three times as long or more. A shard fold counts as one job in a tangle, so six
+platforms with 1,000 shards and 500 locales, or 12,500 jobs, take under 2 seconds.
 
 ## The input
 
@@ -107,7 +108,8 @@ One long name widens its whole column. With `--shorten N`, where N is a whole nu
 1,000, a card's title of more than N characters becomes exactly N, in the picture and the outline
 alike. It keeps its start and its end, with `…` between, and the start gets any odd character. So at
 12, `generate-release-checksums` becomes `genera…ksums`.
-- A character is a Unicode code point. Spaces count, and aren't trimmed.
+- A character is a Unicode code point. Spaces count, and aren't trimmed, though a browser shows a
+  run of spaces in a title as one.
 - On a folded card, only the step is measured. A platform or shard that's added in brackets stays
   whole, on any card. So do the pipeline's title, the lists of platforms and shards, and extra waits.
 - Cards narrow to fit, and hovering over a dot still gives its job's whole name.
@@ -170,7 +172,7 @@ diagram and its labels. The rest is tested, mostly on generated pipelines:
   both, for up to about 1,000 jobs, whose names spell out their steps, platforms and shards.
 - Each name in an outline's extra wait leads to just its own dots, even if names hide their parts or
   titles are shortened, and no other card lists its jobs. That leaves out names that could be split
-  in two ways (see NOTES.md).
+  in two ways (rule 12 in NOTES.md).
 - Matching chains do fold, whether they nest, are tangled inside, or all wait for the same other
   jobs. Where a stray wait sets one apart, it folds only if it's left side by side with the rest.
 - Matching shards do fold, as a slow model of the rule says, and their dots are in order.

@@ -48,7 +48,7 @@ platforms with 1,000 shards and 500 locales, or 12,500 jobs, take under 2 second
 Only `jobs` and each `name` are required. A status is `passed`, `failed`, `running`, `pending` (the
 default), `skipped` or `canceled`. A job's platform is whichever `platforms` are words of its name,
 as in `build-linux-arm64` or `test (windows, x64)`. Without that list, the usual systems and
-processors at the top of src/platforms.stet are used. Any Unicode punctuation or space ends a word,
+processors at the top of src/naming.stet are used. Any Unicode punctuation or space ends a word,
 so `构建（linux）` and `build—linux` have a platform, but `构建linux` doesn't.
 
 A job may also state its `platform`, `shard` and `step`. A locale is just a shard:

@@ -2,7 +2,7 @@
 import graph
 import json { Json }
 import unicode
-import ./platforms
+import ./naming { Parts, Stated }
 import ./shards
 
 pub table Status | symbol: Str {
@@ -92,17 +92,21 @@ pub fn Pipeline.new(source: Source, guess_shards: Bool = false) -> Pipeline {
   known = if source.platforms is some(names) {
     names.map(name => "{name}")
   } else {
-    platforms.usual
+    naming.usual_platforms
   }
+
+  parts = entries.map(entry => {
+    stated = Stated { step: entry.step, platform: entry.platform, shard: entry.shard }
+    naming.split(entry.name, stated, known, guess_shards)
+  })
 
   // Numbers break the ties when a tangle is cut. Going by step and spelling puts each platform's
   // jobs in the same order, so that matching chains are cut alike and line up, and can fold.
-  parts = entries.map(entry => entry.parts(known, guess_shards))
   keys = List.filled_by(entries.size, at => {
     (
       depths[at],
       parts[at].step[..],
-      parts[at].place(),
+      dot_order(parts[at]),
       parts[at].spelling[..],
       entries[at].name[..],
     )
@@ -130,44 +134,10 @@ pub fn Pipeline.new(source: Source, guess_shards: Bool = false) -> Pipeline {
   Pipeline { title: source.title, jobs }
 }
 
-data Parts {
-  step: Text,
-  platform: Text?,
-  shard: Text?,
-  spelling: Text,
-  unnamed: List<Text> = [],
-  is_spelled_out: Bool = true,
-}
-
-// Takes what the entry states, and finds the rest in its name.
-fn Entry.parts(self, known: [Text], guess_shards: Bool) -> Parts {
-  stated: List<Text> = if @platform is some(platform) { [platform.lower_ascii()] } else { [] }
-  sought: [Text] = if stated.is_empty() { known } else { stated }
-  found = platforms.split(@name, sought, @shard)
-  may_guess = guess_shards and @shard is none and @step is none
-  var parts = Parts {
-    step: found.step,
-    platform: if stated is [platform] { platform } else { found.platform },
-    shard: if may_guess { platforms.final_number(found.step) } else { @shard },
-    spelling: platforms.spelling(@name, sought, @shard),
-  }
-
-  if found.platform is none { parts.unnamed.extend(stated) }
-  if @shard is some(shard) and not found.has_shard { parts.unnamed.push(shard) }
-  if parts.shard is some(shard) {
-    if may_guess { parts.step = platforms.without_shard(parts.step, shard) }
-    parts.spelling = platforms.spelling(parts.spelling, [shard])
-  }
-
-  parts.is_spelled_out = parts.unnamed.is_empty() and (@step is none or @step == parts.step)
-  if @step is some(step) { parts.step = step }
-  parts
-}
-
 // Orders the shards of one step, as their dots would be.
-fn Parts.place(self) -> (Text, shards.SortKey) {
-  shard = @shard else return ("", shards.sort_key(""))
-  (@platform else "", shards.sort_key(shard))
+fn dot_order(parts: Parts) -> (Text, shards.SortKey) {
+  shard = parts.shard else return ("", shards.sort_key(""))
+  (parts.platform else "", shards.sort_key(shard))
 }
 
 // Returns, for each entry, the positions in the file of the entries that it needs.

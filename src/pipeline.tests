@@ -140,7 +140,7 @@ test "every shard of a count has the same step, wherever the count is and whatev
 }
 
 test "whatever words a stated shard has, they change neither the step nor the platform" {
-  word = each(platforms.usual)
+  word = each(naming.usual_platforms)
   for shard in [word, "ja-JP-{word}", "{word.upper_ascii()}-v8a", "a ({word}) b", "{word}.{word}"] {
     expect stated_parts("repack-{shard}", shard) == ("repack", none, shard)
     for stated in [none, some("mac")] {
@@ -151,13 +151,4 @@ test "whatever words a stated shard has, they change neither the step nor the pl
 
     expect stated_parts("repack-{shard}-ps5", shard, "ps5") == ("repack", "ps5", shard)
   }
-}
-
-// Jobs are numbered by this, so it has to be the same on each platform for their chains to line up.
-test "a name's spelling is the same whether or not a word of its shard is its platform" {
-  spellings = ["mac", "linux"].map(platform => {
-    Entry { name: "a-{platform}-ja-JP-mac", platform, shard: "ja-JP-mac" }.parts([], false).spelling
-  })
-
-  expect spellings == ["a-*-*", "a-*-*"]
 }

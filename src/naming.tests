@@ -1,5 +1,10 @@
 import unicode
 
+// Splits a name that states at most its shard, with the usual platforms.
+fn split_name(name: Str, shard: Text? = none, guess_shards: Bool = false) -> Parts {
+  split(name, Stated { shard }, usual_platforms, guess_shards)
+}
+
 test "a platform is found wherever it is in a name" {
   (name, step, platform) = each(
     ("build-linux", "build", "linux"),
@@ -13,7 +18,8 @@ test "a platform is found wherever it is in a name" {
     ("größe: wasm", "größe", "wasm"),
     ("android", "*", "android"),
   )
-  expect split(name, usual) == Parts { step, platform }
+  parts = split_name(name)
+  expect parts.step == step and parts.platform == platform and parts.shard is none
 }
 
 test "however a platform is set off, at either end of a name, just the step is left" {
@@ -21,24 +27,41 @@ test "however a platform is set off, at either end of a name, just the step is l
   (open, close) = each(("", ""), ("(", ")"), ("[", "]"))
   marked = each("{open}linux{close}", "linux{gap}{open}x64{close}", "{open}linux{gap}x64{close}")
   name = each("{marked}{gap}unit-test", "unit-test{gap}{marked}")
-  expect split(name, usual).step == "unit-test"
+  expect split_name(name).step == "unit-test"
 }
 
 test "part of a word isn't a platform" {
   name = each("warm-cache", "scenarios", "winget", "macé")
-  expect split(name, usual) == Parts { step: name, platform: none }
+  parts = split_name(name)
+  expect parts.step == name and parts.platform is none and parts.shard is none
 }
 
-expect spelling("linux/build (x86_64)", usual) == "*/build (*)"
+expect split_name("linux/build (x86_64)").spelling == "*/build (*)"
+expect split_name("2-test-linux-2", guess_shards: true).spelling == "*-test-*-*"
+
+// Jobs are numbered by this, so it has to be the same on each platform for their chains to line up.
+test "a name's spelling is the same whether or not a word of its shard is its platform" {
+  spellings = ["mac", "linux"].map(platform => {
+    split("a-{platform}-ja-JP-mac", Stated { platform, shard: "ja-JP-mac" }, [], false).spelling
+  })
+
+  expect spellings == ["a-*-*", "a-*-*"]
+}
+
+test "a name closes up as a platform comes out, but its spelling doesn't" {
+  parts = split_name("test(linux)1", guess_shards: true)
+  expect parts.step == "test1" and parts.shard is none and parts.spelling == "test(*)1"
+  expect split_name("a(linux)mac").step == "amac" and split_name("a(linux)mac").spelling == "a(*)*"
+}
 
 test "any name leaves a step to show" (before: Text, platform: Text, after: Text) {
-  parts = split("{before} p{platform} {after}", ["p{platform}"])
+  parts = split("{before} p{platform} {after}", Stated {}, ["p{platform}"], false)
   expect not parts.step.is_empty() and parts.platform is not none
 }
 
 test "any shard leaves a step to show" (before: Text, shard: Text, after: Text) {
-  step = "{before} s{shard} {after}"
-  expect 0 < without_shard(step, "s{shard}").size < step.size
+  name = "{before} s{shard} {after}"
+  expect 0 < split(name, Stated { shard: "s{shard}" }, [], false).step.size < name.size
 }
 
 // Returns the characters of a general category. Of a long run, only the first few and the last.
@@ -52,10 +75,10 @@ fn chars_in(category: Str, most_in_run: Int = 1000) -> List<Char> {
 
 fn ends_words(c: Char) -> [Bool; 4] {
   [
-    split("a{c}linux", usual).platform == "linux",
-    split("linux{c}a", usual).platform == "linux",
-    split("a{c}de{c}b", usual, "de").has_shard,
-    final_number("a{c}12") == "12",
+    split_name("a{c}linux").platform == "linux",
+    split_name("linux{c}a").platform == "linux",
+    split_name("a{c}de{c}b", "de").unnamed.is_empty(),
+    split_name("a{c}12", guess_shards: true).shard == "12",
   ]
 }
 
@@ -80,10 +103,12 @@ test "any space or dash, and full-width punctuation, drops out as its ASCII form
   forms = chars_in("Zs").map(c => (" ", c))
     + chars_in("Pd").map(c => ("-", c))
     + [(":", '：'), (",", '，'), ("(", '（'), (")", '）')]
+  usual = split_name(name, "3")
   for (ascii, form) in forms {
-    parts = split(name.replace(ascii, "{form}"), usual, "3")
-    expect Parts { ..parts, step: parts.step.replace("{form}", ascii) } == split(name, usual, "3")
+    parts = split_name(name.replace(ascii, "{form}"), "3")
+    expect parts.step.replace("{form}", ascii) == usual.step
+    expect parts.platform == usual.platform and parts.unnamed == usual.unnamed
   }
 }
 
-expect split("构建「linux」、", usual).step == "构建「」、"
+expect split_name("构建「linux」、").step == "构建「」、"

@@ -9,7 +9,7 @@ fn between_steps(text: Str) -> List<Text> {
 
   // A real fold never has a platform's shard twice, and the arrows rely on that.
   expect steps.all(card => card.all(a => card.count(b => Pairing.per_shard.pairs(jobs, a, b)) == 1))
-  block = Block.parallel(steps.map(card => Block.fold(:card(card))))
+  block = Block.parallel(steps.map(card => Block.platform_fold(:card(card))))
   needed(jobs, Ordering(release), block).map(arrow => {
     ends = [arrow.from, arrow.to].map(end => end.map(id => jobs[id].name).join("+"))
     ends.join(if arrow.pairing == :per_platform { " each " } else { " all " })

@@ -29,7 +29,7 @@ Mark is Ordered
 type Search { jobs: [Job], order: read Ordering, neighbors: List<BitSet>, free: BitSet }
 
 // Returns the shard folds, each of which is on one platform or on none.
-pub fn folds(jobs: [Job], order: Ordering) -> List<Block> {
+pub fn shard_folds(jobs: [Job], order: Ordering) -> List<Block> {
   var search = Search(jobs, order), found = List<Block>()
   alike = search.free.list().group_by(id => {
     (jobs[id].step, jobs[id].platform, order.earlier[id].count(), order.later[id].count())
@@ -38,14 +38,14 @@ pub fn folds(jobs: [Job], order: Ordering) -> List<Block> {
   for _, peers in alike {
     for at, first in peers {
       chains = search.take_matches(first, peers[at + 1..])
-      if not chains.is_empty() { found.push(fold(jobs, chains)) }
+      if not chains.is_empty() { found.push(as_shard_fold(jobs, chains)) }
     }
   }
 
   found
 }
 
-fn fold(jobs: [Job], chains: [Chain]) -> Block {
+fn as_shard_fold(jobs: [Job], chains: [Chain]) -> Block {
   sorted = chains.sorted_by(chain => {
     shards.sort_key(jobs[chain.jobs[0]].shard else panic("a chain is in a shard"))
   })

@@ -2,7 +2,7 @@ import ./samples { all_orderings, formula, has_n_shape, sharded_release, sketch 
 
 fn batched(text: Str) -> Text {
   release = sketch(text)
-  folds(release.jobs, Ordering(release)).map(block => formula(release, block)).join(" ")
+  shard_folds(release.jobs, Ordering(release)).map(block => formula(release, block)).join(" ")
 }
 
 test batched {
@@ -85,7 +85,7 @@ fn should_share(jobs: [Job], before: [List<Bool>], a: JobId, b: JobId) -> Bool {
 test "two jobs share a batch just when some chains around them match" (seed: u32) {
   release = sharded_release(seed)
   before = all_orderings(release.needs())
-  cards = folds(release.jobs, Ordering(release)).flat_map(block => block.cards())
+  cards = shard_folds(release.jobs, Ordering(release)).flat_map(block => block.cards())
   for a in 0..release.jobs.size {
     for b in 0..a {
       expect cards.any(card => card.has(a) and card.has(b))

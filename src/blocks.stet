@@ -10,7 +10,7 @@ pub type Block =
   | card(Card)
   | series(stages: List<Block>)  // Each stage waits for all of the one before it.
   | parallel(lanes: List<Block>)  // No lane waits for another.
-  | fold(Block)  // Chains side by side, one on each platform.
+  | platform_fold(Block)  // Chains side by side, one on each platform.
   | shard_fold(Block)  // Chains side by side, one in each shard. It may be inside a platform fold.
 
 pub fn batches(jobs: [Job], card: [JobId]) -> List<List<JobId>> {
@@ -46,7 +46,7 @@ pub spec fn cards_in(block: Block) -> [Card] {
   match block {
     :card(jobs) => [jobs]
     :series(parts) | :parallel(parts) => parts.flat_map(part => cards_in(part))
-    :fold(inner) | :shard_fold(inner) => cards_in(inner)
+    :platform_fold(inner) | :shard_fold(inner) => cards_in(inner)
   }
 }
 
@@ -57,7 +57,7 @@ pub fn Block.cards(self) -> List<Card> {
   match self {
     :card(jobs) => [jobs]
     :series(parts) | :parallel(parts) => parts.flat_map(part => part.cards())
-    :fold(inner) | :shard_fold(inner) => inner.cards()
+    :platform_fold(inner) | :shard_fold(inner) => inner.cards()
   }
 }
 
@@ -69,17 +69,17 @@ pub fn Block.map_cards(self, change: fn(Card) -> Card) -> Block {
     :card(jobs) => :card(change(jobs))
     :series(stages) => :series(stages.map(stage => stage.map_cards(change)))
     :parallel(lanes) => :parallel(lanes.map(lane => lane.map_cards(change)))
-    :fold(inner) => :fold(inner.map_cards(change))
+    :platform_fold(inner) => :platform_fold(inner.map_cards(change))
     :shard_fold(inner) => :shard_fold(inner.map_cards(change))
   }
 }
 
-// Returns the folds of both kinds, each before those inside it.
+// Returns the platform folds and the shard folds, each before those inside it.
 pub fn Block.folds(self) -> List<Block> {
   match self {
     :card(_) => []
     :shard_fold(_) => [self]
-    :fold(inner) => [self] + inner.folds()
+    :platform_fold(inner) => [self] + inner.folds()
     :series(parts) | :parallel(parts) => parts.flat_map(part => part.folds())
   }
 }
@@ -94,7 +94,7 @@ pub fn Block.cards_at(self, side: Side) -> List<Card> {
     :card(jobs) => [jobs]
     :series(stages) => stages[if side == :start { 0 } else { stages.size - 1 }].cards_at(side)
     :parallel(lanes) => lanes.flat_map(lane => lane.cards_at(side))
-    :fold(inner) | :shard_fold(inner) => inner.cards_at(side)
+    :platform_fold(inner) | :shard_fold(inner) => inner.cards_at(side)
   }
 }
 
@@ -147,7 +147,7 @@ pub spec fn links(
 pub spec fn puts_before(jobs: [Job], block: Block, pairing: Pairing, from: Int, to: Int) -> Bool {
   match block {
     :card(_) => false
-    :fold(inner) => puts_before(jobs, inner, :per_platform, from, to)
+    :platform_fold(inner) => puts_before(jobs, inner, :per_platform, from, to)
     :shard_fold(inner) => puts_before(jobs, inner, :per_shard, from, to)
     :parallel(lanes) => any lane in lanes { puts_before(jobs, lane, pairing, from, to) }
     :series(stages) => any j in 0..stages.size {
@@ -199,7 +199,7 @@ fn Block.add_waits(self, jobs: [Job], pairing: Pairing, edit waits: List<Wait>) 
 
   match self {
     :card(_) => {}
-    :fold(inner) => inner.add_waits(jobs, :per_platform, edit waits)
+    :platform_fold(inner) => inner.add_waits(jobs, :per_platform, edit waits)
     :shard_fold(inner) => inner.add_waits(jobs, :per_shard, edit waits)
     :parallel(lanes) => for lane in lanes { lane.add_waits(jobs, pairing, edit waits) }
     :series(stages) => for at, stage in stages {

@@ -64,7 +64,7 @@ pub fn is_real_block(jobs: [Job], order: Ordering, block: Block, pairing: Pairin
 
   match block {
     :card(_) => true
-    :fold(inner) => is_real_block(jobs, order, inner, :per_platform)
+    :platform_fold(inner) => is_real_block(jobs, order, inner, :per_platform)
     :shard_fold(inner) => is_real_block(jobs, order, inner, :per_shard)
     :parallel(lanes) => lanes.all(lane => is_real_block(jobs, order, lane, pairing))
     :series(stages) => {
@@ -420,7 +420,7 @@ pub spec fn matching_folds(
     :series(parts) | :parallel(parts) => every part in parts {
       matching_folds(jobs, needs, part, around)
     }
-    :fold(inner) => around == :all_to_all
+    :platform_fold(inner) => around == :all_to_all
       and matching_platforms(jobs, needs, blocks.cards_in(inner))
       and matching_folds(jobs, needs, inner, :per_platform)
     :shard_fold(inner) => {
@@ -449,7 +449,7 @@ pub fn has_matching_folds(
     }
     :series(parts) | :parallel(parts) =>
       parts.all(part => has_matching_folds(jobs, order, part, around))
-    :fold(inner) => around == :all_to_all
+    :platform_fold(inner) => around == :all_to_all
       and has_matching_platforms(jobs, order, inner.cards())
       and has_matching_folds(jobs, order, inner, :per_platform)
     :shard_fold(inner) => {

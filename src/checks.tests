@@ -18,11 +18,16 @@ test "a series is real if each job waits for all earlier stages, or in a fold fo
   release = sketch("a.x a.y b.x<a.x b.y<a.y c<b.x,b.y")
   order = Ordering(release)
   (a, b, c) = (loose(release, "a.x+a.y"), loose(release, "b.x+b.y"), loose(release, "c"))
-  expect is_real_block(release.jobs, order, :series([:fold(:series([a, b])), c]), :all_to_all)
+  expect is_real_block(
+    release.jobs,
+    order,
+    :series([:platform_fold(:series([a, b])), c]),
+    :all_to_all,
+  )
 
   invented = each(
     Block.series([a, b, c]),
-    Block.parallel([:series([:fold(:series([b, a])), c])]),
+    Block.parallel([:series([:platform_fold(:series([b, a])), c])]),
     Block.series([c, :parallel([]), a]),
   )
   expect not is_real_block(release.jobs, order, invented, :all_to_all)
@@ -30,7 +35,7 @@ test "a series is real if each job waits for all earlier stages, or in a fold fo
 
 fn may_fold(text: Str, cards: Str) -> Bool {
   release = sketch(text)
-  nested = Block.series([:parallel([:fold(loose(release, cards))])])
+  nested = Block.series([:parallel([:platform_fold(loose(release, cards))])])
   has_matching_folds(release.jobs, Ordering(release), nested)
 }
 
@@ -64,7 +69,7 @@ test "in a shard fold, each job waits just for its own shard" {
   release = sketch("a:1 a:2 b:1<a:1 b:2<a:2")
   chains = Block.series([loose(release, "a:1+a:2"), loose(release, "b:1+b:2")])
   expect is_real_block(release.jobs, Ordering(release), :shard_fold(chains), :all_to_all)
-  expect not is_real_block(release.jobs, Ordering(release), :fold(chains), :all_to_all)
+  expect not is_real_block(release.jobs, Ordering(release), :platform_fold(chains), :all_to_all)
 }
 
 fn may_batch(text: Str, cards: Str) -> Bool {
@@ -93,15 +98,15 @@ test "platforms may fold only if their shards and batches match" {
   release = sketch("a.x:1 a.x:2 a.y:1 a.y:2 a.y:3")
   (jobs, order) = (release.jobs, Ordering(release))
   same = loose(release, "a.x:1+a.x:2+a.y:1+a.y:2")
-  expect has_matching_folds(jobs, order, :fold(:shard_fold(same)))
+  expect has_matching_folds(jobs, order, :platform_fold(:shard_fold(same)))
 
   wrong = each(
-    Block.fold(same),
+    Block.platform_fold(same),
     Block.shard_fold(same),
-    Block.shard_fold(:fold(same)),
-    Block.fold(:shard_fold(loose(release, "a.x:1+a.x:2+a.y:1+a.y:3"))),
-    Block.fold(:shard_fold(loose(release, "a.x:1+a.x:2+a.y:1+a.y:2+a.y:3"))),
-    Block.fold(:shard_fold(loose(release, "a.x:1+a.y:1+a.x:2+a.y:2"))),
+    Block.shard_fold(:platform_fold(same)),
+    Block.platform_fold(:shard_fold(loose(release, "a.x:1+a.x:2+a.y:1+a.y:3"))),
+    Block.platform_fold(:shard_fold(loose(release, "a.x:1+a.x:2+a.y:1+a.y:2+a.y:3"))),
+    Block.platform_fold(:shard_fold(loose(release, "a.x:1+a.y:1+a.x:2+a.y:2"))),
   )
   expect not has_matching_folds(jobs, order, wrong)
 }

@@ -36,7 +36,7 @@ pub fn Diagram.new(pipeline: Pipeline) -> Diagram {
   claim checks.drawable(pipeline.jobs, result.root.cards(), result.arrows)
 
   order = Ordering(pipeline)
-  root = folding.fold(pipeline.jobs, order, nesting.nest(pipeline.jobs, order))
+  root = folding.fold_platforms(pipeline.jobs, order, nesting.nest(pipeline.jobs, order))
   diagram = Diagram { root, arrows: arrows.needed(pipeline.jobs, order, root) }
   if not diagram.is_true_to(pipeline) { panic("the diagram doesn't match its pipeline") }
   diagram

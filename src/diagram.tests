@@ -122,7 +122,7 @@ test "the check refuses a lost or invented wait, and a lost or repeated job" {
 }
 
 test "the check refuses a fold of different steps, though its ordering is right" {
-  folded = Diagram { root: :fold(:card([0, 1])), arrows: [] }
+  folded = Diagram { root: :platform_fold(:card([0, 1])), arrows: [] }
   expect folded.is_true_to(sketch("a.x a.y"))
   expect not folded.is_true_to(sketch("a.x b.y"))
 }

@@ -51,24 +51,24 @@ fn Row.block(self) -> Block {
   chains = @chains.sorted_by(chain => chain.platform[..])
 
   // Each card of the first chain's block gets the matching card from every chain.
-  :fold(chains[0].block.map_cards(card => {
+  :platform_fold(chains[0].block.map_cards(card => {
     at = chains[0].cards.find_where(each => each[0] == card[0])
       else panic("a chain lists its block's cards")
     chains.flat_map(chain => chain.cards[at])
   }))
 }
 
-pub fn fold(jobs: [Job], order: Ordering, block: Block) -> Block {
+pub fn fold_platforms(jobs: [Job], order: Ordering, block: Block) -> Block {
   match block {
-    :card(_) | :fold(_) | :shard_fold(_) => block
-    :series(stages) => blocks.in_series(stages.map(stage => fold(jobs, order, stage)))
+    :card(_) | :platform_fold(_) | :shard_fold(_) => block
+    :series(stages) => blocks.in_series(stages.map(stage => fold_platforms(jobs, order, stage)))
     :parallel(lanes) => {
       var rows = List<Row>(), others = List<Block>()
       for lane in lanes {
         if as_chain(jobs, order, lane) is some(chain) {
           add_to_row(edit rows, chain)
         } else {
-          others.push(fold(jobs, order, lane))
+          others.push(fold_platforms(jobs, order, lane))
         }
       }
 

@@ -106,7 +106,10 @@ test "matching chains fold though they have one step twice" {
 fn signature(jobs: [Job], before: [List<Bool>], lane: Block) -> List<(Text, Text)>? {
   ids = lane.cards().map(card => card[0])
   platform = try jobs[ids[0]].platform
-  if lane is not :fold(_) and lane.jobs().any(id => jobs[id].platform != platform) { return none }
+  if lane is not :platform_fold(_) and lane.jobs().any(id => jobs[id].platform != platform) {
+    return none
+  }
+
   ids
     .flat_map(a => {
       ids.filter(b => a == b or before[a][b]).map(b => (jobs[a].step, jobs[b].step))

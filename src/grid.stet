@@ -32,7 +32,7 @@ fn add_rows(block: Block, top: Size, edit rows: List<Size>) -> Size {
       rows.push(top)
       below += 1
     }
-    :fold(inner) | :shard_fold(inner) => below = add_rows(inner, top, edit rows)
+    :platform_fold(inner) | :shard_fold(inner) => below = add_rows(inner, top, edit rows)
     :series(stages) => for stage in stages { below = max(below, add_rows(stage, top, edit rows)) }
     :parallel(lanes) => for lane in lanes { below = add_rows(lane, below, edit rows) }
   }

@@ -25,7 +25,7 @@ pub fn rails(page: Layout, root: Block) -> List<Line> {
 fn rails_within(page: Layout, block: Block) -> List<Line> {
   match block {
     :card(_) => []
-    :fold(inner) | :shard_fold(inner) => rails_within(page, inner)
+    :platform_fold(inner) | :shard_fold(inner) => rails_within(page, inner)
     :parallel(lanes) => lanes.flat_map(lane => rails_within(page, lane))
     :series(stages) => {
       var found = stages.flat_map(stage => rails_within(page, stage))

@@ -52,7 +52,8 @@ fn nest_tangle(jobs: [Job], order: Ordering, all: Units, tangle: BitSet, plan: P
 // a platform that's left out of its fold to save arrows would look different from the rest.
 fn best_strategy(jobs: [Job], order: Ordering, all: Units, tangle: BitSet) -> Strategy {
   trials = tangles.strategies().map(strategy => {
-    block = folding.fold(jobs, order, nest_tangle(jobs, order, all, tangle, :follow(strategy)))
+    block =
+      folding.fold_platforms(jobs, order, nest_tangle(jobs, order, all, tangle, :follow(strategy)))
     arrow_count = arrows.needed(jobs, order, block).size
     ((block.cards().size, arrow_count, -ordered_pairs(block)), strategy)
   })
@@ -65,7 +66,7 @@ fn best_strategy(jobs: [Job], order: Ordering, all: Units, tangle: BitSet) -> St
 fn ordered_pairs(block: Block) -> Int {
   match block {
     :card(_) => 0
-    :fold(inner) | :shard_fold(inner) => ordered_pairs(inner)
+    :platform_fold(inner) | :shard_fold(inner) => ordered_pairs(inner)
     :parallel(lanes) => lanes.sum(lane => ordered_pairs(lane))
     :series(stages) => {
       var pairs = 0, cards_before = 0

@@ -57,7 +57,8 @@ fn block_lines(jobs: [Job], block: Block, wording: Wording) -> List<Text> {
     :card(card) => [card_line(jobs, card, wording)]
     :series(stages) => branch(jobs, "in order", stages, wording)
     :parallel(lanes) => branch(jobs, "side by side", lanes, wording)
-    :fold(inner) => fold_lines(jobs, "on", labels.platforms(jobs, inner.cards()[0]), inner, wording)
+    :platform_fold(inner) =>
+      fold_lines(jobs, "on", labels.platforms(jobs, inner.cards()[0]), inner, wording)
     :shard_fold(inner) =>
       fold_lines(jobs, "for", labels.shards(jobs, inner.cards()[0]), inner, wording)
   }

@@ -37,7 +37,7 @@ test "a platform fold of one shard has that shard in its title" {
 
 test "a shard fold sits inside a platform fold, with a bar between its batches" {
   release = sketch("a.x:1 a.x:2! a.y:1! a.y:2")
-  expect block_lines(release.jobs, :fold(:shard_fold(:card([0, 1, 2, 3]))), Wording {})
+  expect block_lines(release.jobs, :platform_fold(:shard_fold(:card([0, 1, 2, 3]))), Wording {})
     == ["on each of x, y", "└─ for each of 1, 2", "   └─ ✓✗|✗✓ a  FAILED: a.x:2, a.y:1"]
 }
 

@@ -62,7 +62,7 @@ pub fn has_n_shape(before: [List<Bool>]) -> Bool {
 pub fn formula(release: Pipeline, block: Block) -> Text {
   match block {
     :card(jobs) => jobs.map(job => release.jobs[job].name).join("+")
-    :fold(inner) => "[{formula(release, inner)}]"
+    :platform_fold(inner) => "[{formula(release, inner)}]"
     :shard_fold(inner) => "<{formula(release, inner)}>"
     :series(stages) => stages.map(stage => formula(release, stage)).join(" ")
     :parallel(lanes) => "({lanes.map(lane => formula(release, lane)).join(" | ")})"

@@ -15,7 +15,7 @@ pub data Unit { block: Block, platform: Text?, kind: Size }
 pub data Units { list: List<Unit>, order: Ordering }
 
 pub fn Units.new(jobs: [Job], order: Ordering) -> Units {
-  folds = batching.folds(jobs, order)
+  folds = batching.shard_folds(jobs, order)
   singles = BitSet.of(folds.flat_map(fold => fold.jobs())).complement(jobs.size)
   cards = singles.list().map(id => Block.card([id]))
   if folds.is_empty() { return Units { list: classify(jobs, cards), order } }

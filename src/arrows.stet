@@ -3,7 +3,6 @@ import bitset { BitSet }
 import ./blocks { Block, Card, Pairing }
 import ./ordering { Ordering, Wait }
 import ./pipeline { Job, JobId }
-import ./tangles
 
 // Each end is one batch or a whole card. If the arrow is per platform, the ends are the jobs on all
 // the platforms that its two cards share.
@@ -64,7 +63,7 @@ fn between_jobs(jobs: [Job], order: Ordering, block: Block) -> List<Arrow> {
 // No other waits imply an essential one, so the blocks either show it directly or not at all.
 fn leftover_waits(jobs: [Job], order: Ordering, block: Block) -> List<Wait> {
   shown = Set.of(block.waits(jobs))
-  tangles.waits_within(order, BitSet.of(block.jobs())).filter(wait => not shown.has(wait))
+  order.waits_within(BitSet.of(block.jobs())).filter(wait => not shown.has(wait))
 }
 
 // Returns the arrows that could stand for a wait between two cards, those that say the most first.

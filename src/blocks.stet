@@ -22,6 +22,13 @@ pub fn is_batched(jobs: [Job], card: Card) -> Bool {
   card is [first, second, ..] and jobs[first].platform == jobs[second].platform
 }
 
+// A card's step and shards. Cards on different platforms can fold only if they have the same work.
+pub type Work = (Text, List<Text>)
+
+pub fn work_of(jobs: [Job], card: Card) -> Work {
+  (jobs[card[0]].step, card.filter_map(id => jobs[id].shard))
+}
+
 // Joins blocks one after another, with no needless nesting.
 pub fn in_series(stages: [Block]) -> Block {
   flat = stages.flat_map(stage => if stage is :series(inner) { inner } else { [stage] })

@@ -1,34 +1,30 @@
 // Folds the lanes of a parallel block that differ only by platform.
-import ./blocks { Block, Card }
+import ./blocks { Block, Card, Work, work_of }
 import ./ordering { Ordering }
 import ./pipeline { Job }
 
 // A lane whose jobs are all on one platform. Each card is one job or one batch. They're sorted by
-// step and shards, so that two chains line up.
-data Chain { platform: Text, cards: List<Card>, structure: List<Link>, block: Block }
+// their work, so that two chains line up.
+data Chain { platform: Text, cards: List<Card>, structure: List<CardShape>, block: Block }
 
-// A card's step and shards, and whether its first job waits for each job of its chain. That comes
-// from the true order and not from the blocks, which may leave out a wait that only one platform
-// has.
-data Link { step: Text, shards: List<Text>, waits_for: List<Bool> }
+// A card's work, and whether its first job waits for each job of its chain. That comes from the
+// true order and not from the blocks, which may leave out a wait that only one platform has.
+data CardShape { work: Work, waits_for: List<Bool> }
 
 fn as_chain(jobs: [Job], order: Ordering, lane: Block) -> Chain? {
   var cards = lane.cards()
   platform = try jobs[cards[0][0]].platform
   if cards.any(card => jobs[card[0]].platform != platform) { return none }
 
-  cards.sort_by(card => (jobs[card[0]].step[..], shards_of(jobs, card), card[0]))
+  cards.sort_by(card => (work_of(jobs, card), card[0]))
   ids = cards.flat_map(card => card)
-  structure = cards.map(card => Link {
-    step: jobs[card[0]].step,
-    shards: shards_of(jobs, card),
+  structure = cards.map(card => CardShape {
+    work: work_of(jobs, card),
     waits_for: ids.map(other => order.is_before(other, card[0])),
   })
 
   Chain { platform, cards, structure, block: lane }
 }
-
-fn shards_of(jobs: [Job], card: Card) -> List<Text> { card.filter_map(id => jobs[id].shard) }
 
 // Chains that are drawn as one.
 type Row { chains: List<Chain> }

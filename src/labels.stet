@@ -124,17 +124,19 @@ pub fn describe(jobs: [Job], arrow: Arrow) -> Text {
 // Names the jobs at one end of an extra wait, or on one card.
 pub fn names(jobs: [Job], ids: [JobId]) -> Text {
   named = blocks.batches(jobs, ids).map(batch => {
-    first = listed(jobs[batch[0]].name)
+    first = quote_if_needed(jobs[batch[0]].name)
     if batch.size == 1 { first } else { "{first} {batch_note} {batch.size})" }
   })
 
   direction.join(named, ", ")
 }
 
-pub fn list(items: [Text]) -> Text { direction.join(items.map(item => listed(item)), ", ") }
+pub fn list(items: [Text]) -> Text {
+  direction.join(items.map(item => quote_if_needed(item)), ", ")
+}
 
 // Quotes a name that could be taken for the punctuation around it, and so for other names.
-fn listed(name: Str) -> Text {
+fn quote_if_needed(name: Str) -> Text {
   is_ambiguous = [",", "→", `"`, batch_note, per_platform_note].any(mark => name.contains(mark))
   if is_ambiguous { isolate(json.quote(name)) } else { isolate(name) }
 }

@@ -108,6 +108,13 @@ fn of_needs(take needs: List<List<JobId>>) -> Ordering {
 
 pub fn Ordering.is_before(self, first: JobId, second: JobId) -> Bool { @earlier[second].has(first) }
 
+// Returns the essential waits that have both ends among the jobs.
+pub fn Ordering.waits_within(self, jobs: BitSet) -> List<Wait> {
+  jobs.list().flat_map(to => {
+    @essential[to].filter(from => jobs.has(from)).map(from => Wait { from, to })
+  })
+}
+
 // Returns an ordering with a job for each group, in which one waits for another if all its jobs
 // wait for all of the other's. A group has to be listed after those that it waits for.
 pub fn Ordering.of_groups(self, groups: [List<JobId>]) -> Ordering {

@@ -5,13 +5,13 @@ import ./direction
 import ./labels { TitleLimit }
 import ./pipeline { Job, JobId, Pipeline, Status }
 
-// How cards are written. `listed` has the first job of each card that lists its jobs.
-data Wording { limit: TitleLimit? = none, listed: Set<JobId> = Set() }
+// How cards are written. `with_job_list` has the first job of each card that gets `JOBS:`.
+data Wording { limit: TitleLimit? = none, with_job_list: Set<JobId> = Set() }
 
 pub fn render(pipeline: Pipeline, diagram: Diagram, limit: TitleLimit? = none) -> Text {
   var lines: List<Text> = [heading(pipeline)]
   if not pipeline.jobs.is_empty() {
-    wording = Wording { limit, listed: cards_to_list(pipeline.jobs, diagram, limit) }
+    wording = Wording { limit, with_job_list: cards_to_list(pipeline.jobs, diagram, limit) }
     lines.append(block_lines(pipeline.jobs, diagram.root, wording))
   }
 
@@ -93,6 +93,6 @@ fn card_line(jobs: [Job], card: Card, wording: Wording) -> Text {
   batch_size = blocks.batches(jobs, card)[0].size
   batches = label.dots.chunks(batch_size).map(dots => dots.map(status => status.symbol).join(""))
   var line = "{batches.join(if batch_size > 1 { "|" } else { "" })} {label.title}"
-  if wording.listed.has(card[0]) { line += "  JOBS: {labels.names(jobs, card)}" }
+  if wording.with_job_list.has(card[0]) { line += "  JOBS: {labels.names(jobs, card)}" }
   if label.failures.is_empty() { line } else { "{line}  FAILED: {labels.list(label.failures)}" }
 }

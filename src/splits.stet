@@ -1,4 +1,5 @@
-// The two ways to split a set of jobs that lose no wait.
+// The two ways to split a set of jobs that lose no wait. They split a set of units just as well,
+// given the ordering between those.
 import bitset { BitSet }
 import ./ordering { Ordering }
 import ./pipeline { JobId }

@@ -10,8 +10,11 @@ import ./ranks
 // Units have the same `kind` if they have the same steps and shards, and so might share cards.
 pub data Unit { block: Block, platform: Text?, kind: Size }
 
-// `order` has a job for each unit. One waits for another only if all of it waits for all of the
-// other, so a wait that's about a part of a fold is left over for an arrow.
+// A unit's index in its list.
+pub type UnitId = Size
+
+// `order` is between units. One waits for another only if all of it waits for all of the other, so
+// a wait that's about a part of a fold is left over for an arrow.
 pub data Units { list: List<Unit>, order: Ordering }
 
 pub fn Units.new(jobs: [Job], order: Ordering) -> Units {
@@ -45,10 +48,10 @@ fn numbered(jobs: [Job], order: Ordering, take all: List<Block>) -> List<Block> 
 }
 
 fn classify(jobs: [Job], all: [Block]) -> List<Unit> {
-  var kinds = Map<List<ranks.Work>, Size>()
+  var kinds = Map<List<blocks.Work>, Size>()
   all.map(block => {
     cards = block.cards()
-    kind = kinds.get_or_insert(cards.map(card => ranks.work_of(jobs, card)).sorted(), kinds.size)
+    kind = kinds.get_or_insert(cards.map(card => blocks.work_of(jobs, card)).sorted(), kinds.size)
     Unit { block, platform: jobs[cards[0][0]].platform, kind }
   })
 }

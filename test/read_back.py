@@ -17,7 +17,13 @@ PLATFORMS = ["android", "ios", "linux-arm64", "linux-x64", "macos", "windows"]
 STATUSES = ["passed", "failed", "running", "pending", "skipped", "canceled"]
 SYMBOLS = dict(zip("✓✗▶○–⊘", STATUSES))
 
-# A block of an outline that's being read. `parts` has the jobs in each of its stages or lanes.
+# The lines of an outline. A card's `jobs` and `failed` are the names after JOBS: and FAILED:.
+Outline = namedtuple("Outline", "heading tree waits")
+BlockLine = namedtuple("BlockLine", "branches words")
+CardLine = namedtuple("CardLine", "branches symbols title brackets jobs failed")
+WaitLine = namedtuple("WaitLine", "sources targets is_per_platform")
+
+# A block of an outline that's being followed. `parts` has the jobs in each of its stages or lanes.
 Block = namedtuple("Block", "is_series platforms shards parts")
 
 
@@ -217,27 +223,58 @@ def check_key(svg, diagram):
     assert dashed == [".arrow.per_platform"]
 
 
-def read_outline(text):
+def read_names(text):
+    return text.split(", ") if text else []
+
+
+def read_tree_line(line):
+    branches, words = re.fullmatch("([│├└─ ]*)(.+)", line).groups()
+    if words[0] not in SYMBOLS:
+        return BlockLine(branches, words)
+
+    card = re.fullmatch(r"(\S+) (\S+)( \[\S+\]|)(?:  JOBS: (.+?))?(?:  FAILED: (.+))?", words)
+    symbols, title, brackets, jobs, failed = card.groups()
+    return CardLine(branches, symbols, title, brackets, read_names(jobs), read_names(failed))
+
+
+def read_wait_line(line):
+    wait = re.fullmatch(r"  (.+) → (.+?)( \(each on its own platform\))?", line)
+    return WaitLine(read_names(wait[1]), read_names(wait[2]), bool(wait[3]))
+
+
+def read_outline(output):
+    """Takes each line apart. Nothing is dropped, so outlines that read alike are the same."""
+    above, has_waits, below = output.decode().partition("extra waits\n")
+    assert bool(has_waits) == bool(below)
+    heading, *tree = above.splitlines()
+    waits = [read_wait_line(line) for line in below.splitlines()]
+    return Outline(heading, [read_tree_line(line) for line in tree], waits)
+
+
+def fold_list(line, start):
+    """Returns the platforms or shards that a block's line lists, if it starts this way."""
+    listed = re.fullmatch(f"{start} (.+?)(, in order)?", line.words)
+    return listed and read_names(listed[1])
+
+
+def follow_outline(outline):
     """Returns the waits that an outline shows, and a name and a status for each of its dots."""
-    tree, _, extra = text.partition("extra waits\n")
     needs, dots, blocks, batches = {}, [], [], {}
-    for line in tree.splitlines()[1:]:
-        words = line.lstrip("│├└─ ")
-        del blocks[(len(line) - len(words)) // 3 :]
+    for line in outline.tree:
+        del blocks[len(line.branches) // 3 :]
         platforms = blocks[-1].platforms if blocks else []
         shards = blocks[-1].shards if blocks else []
         if blocks:
             blocks[-1].parts.append([])
 
-        if words.startswith("on each of "):
-            platforms = words.removeprefix("on each of ").removesuffix(", in order").split(", ")
-        if words.startswith("for each of "):
-            shards = words.removeprefix("for each of ").removesuffix(", in order").split(", ")
-        if words[0] not in SYMBOLS:
-            blocks.append(Block(words.endswith("in order"), platforms, shards, parts=[]))
+        if isinstance(line, BlockLine):
+            platforms = fold_list(line, "on each of") or platforms
+            shards = fold_list(line, "for each of") or shards
+            blocks.append(Block(line.words.endswith("in order"), platforms, shards, parts=[]))
             continue
 
-        symbols, _, title = words.partition("  FAILED: ")[0].partition(" ")
+        assert not line.jobs, "these names spell out their parts"
+        symbols, title = line.symbols, line.title + line.brackets
         names = [folded_name(title, on, at) for on in platforms or [""] for at in shards or [""]]
         if shards:
             assert all(len(batch) == len(shards) for batch in symbols.split("|")), line
@@ -252,13 +289,11 @@ def read_outline(text):
             if block.is_series and len(block.parts) > 1:
                 connect(needs, block.parts[-2], names, bool(block.platforms), bool(block.shards))
 
-    for line in extra.splitlines():
-        wait, note, _ = line.strip().partition(" (each on its own platform)")
-        sources, targets = (
-            [job for name in end.split(", ") for job in batches.get(name, [name])]
-            for end in wait.split(" → ")
-        )
-        connect(needs, sources, targets, bool(note))
+    def jobs_in(end):
+        return [job for name in end for job in batches.get(name, [name])]
+
+    for wait in outline.waits:
+        connect(needs, jobs_in(wait.sources), jobs_in(wait.targets), wait.is_per_platform)
     return needs, dots
 
 
@@ -272,24 +307,23 @@ def batch_names(card):
     return [first + (f" (batch of {len(rest) + 1})" if rest else "") for first, *rest in batches]
 
 
-def shortened_outline(text, cards, limit):
-    """Yields what --shorten should make of each line. `cards` has each card's jobs, in order."""
-    extra = text.partition("extra waits\n")[2].replace(" (each on its own platform)", "")
-    named = {name.strip() for name in re.split("[,→\n]", extra)}
+def shortened_outline(outline, cards, limit):
+    """Returns what --shorten should make of an outline. `cards` has each card's jobs, in order."""
+    named = {name for wait in outline.waits for name in wait.sources + wait.targets}
     cards = iter(cards)
-    for line in text.splitlines():
-        card = re.fullmatch(r"([│├└─ ]*)([✓✗▶○–⊘|]+) (\S+)( \[.*\]|)(.*)", line)
-        if not card:
-            yield line
-            continue
 
-        branches, dots, title, brackets, rest = card.groups()
+    def shorten(line):
+        if isinstance(line, BlockLine):
+            return line
+
         names = batch_names(next(cards))
-        if dots == "✗" and len(title) > limit:
-            rest = f"  FAILED: {title}"
-        if named.intersection(names) and len(title) > limit:
-            rest = f"  JOBS: {', '.join(names)}{rest}"
-        yield f"{branches}{dots} {shortened(title, limit)}{brackets}{rest}"
+        if line.symbols == "✗" and len(line.title) > limit:
+            line = line._replace(failed=[line.title])
+        if named.intersection(names) and len(line.title) > limit:
+            line = line._replace(jobs=names)
+        return line._replace(title=shortened(line.title, limit))
+
+    return outline._replace(tree=[shorten(line) for line in outline.tree])
 
 
 def read_shape(picture, statuses, limit=None):
@@ -307,8 +341,8 @@ def check_shortened(jobs, statuses, limit):
     option = "--shorten", str(limit)
     shape = read_shape(draw(jobs), statuses)
     assert read_shape(draw(jobs, *option), statuses, limit) == shape
-    expected = list(shortened_outline(draw(jobs, "--text").decode(), shape[0], limit))
-    assert draw(jobs, "--text", *option).decode().splitlines() == expected
+    expected = shortened_outline(read_outline(draw(jobs, "--text")), shape[0], limit)
+    assert read_outline(draw(jobs, "--text", *option)) == expected
 
 
 def check(title, needs, limit=None):
@@ -325,7 +359,7 @@ def check(title, needs, limit=None):
     assert closure(read_needs(diagram, read_cards(diagram, statuses))) == closure(needs)
     check_key(svg, diagram)
 
-    outlined, dots = read_outline(draw(jobs, "--text").decode())
+    outlined, dots = follow_outline(read_outline(draw(jobs, "--text")))
     assert closure(outlined) == closure(needs) and sorted(dots) == sorted(statuses.items())
 
     random.shuffle(jobs)

@@ -1,0 +1,26 @@
+// Where right-to-left text gets its direction marks.
+import server/scenarios
+import ./command { job, output_of }
+
+// A browser turns around whatever is between two right-to-left words, unless a mark divides them.
+fn marked(text: Str) -> Text { "\u{200e}{text}\u{200e}" }
+
+const hebrew = "עברית"
+const arabic = "العربية"
+
+test "a caption keeps each number by its right-to-left shard" with scenarios {
+  jobs = ["Deutsch", hebrew, arabic].map(shard => {
+    job("repack-localized-installer-{shard}", shard: shard)
+  })
+
+  expect output_of("", jobs).contains(">1:Deutsch 2:{marked(hebrew)} 3:{marked(arabic)}</text>")
+}
+
+test "an extra wait between right-to-left names points at the job that waits" with scenarios {
+  build = "בנייה"
+  key = "מפתח"
+  check = "בדיקה"
+  sign = "חתימה"
+  jobs = [job(build), job(key), job(check, needs: [build]), job(sign, needs: [build, key])]
+  expect output_of("--text", jobs).ends_with("extra waits\n  {marked(key)} → {marked(sign)}\n")
+}

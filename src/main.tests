@@ -1,6 +1,8 @@
 // These tests run the real main on a simulated machine, and are about its files, options and exit
 // codes. Those in cases/ are about what it draws.
-import server/scenarios { CommandResult, check_all_or_nothing, main_host, read_file, run_command }
+import server/scenarios {
+  CommandResult, check_all_or_nothing, main_host, read_file, run_command, write_file,
+}
 
 const two_jobs = `{"jobs": [{"name": "a", "status": "failed"}, {"name": "b", "needs": ["a"]}]}`
 
@@ -25,6 +27,14 @@ test "it reads a file or standard input, and prints or saves" with scenarios {
   })
 }
 
+test "a file may have no jobs" with scenarios {
+  with_tool(() => {
+    write_file("empty.json", `{"jobs": []}`)
+    expect run_command("empty.json --text")
+      == CommandResult { stdout: "Release pipeline: 0 jobs\n" }
+  })
+}
+
 test "each failure has its message and exit code" with scenarios {
   with_tool(() => {
     expect run_command("-o old", input: `{"jobs": [{"name": "a", "needs": ["a"]}]}`)
@@ -32,9 +42,18 @@ test "each failure has its message and exit code" with scenarios {
     expect run_command("", input: `{"jobs": [{"name": "a", "needs": ["b"]}]}`)
       == refusal(1, `"a" waits for "b", but no job has that name`)
     expect run_command("x") == refusal(2, `"x": no such file or folder`)
+    expect run_command("in -o in") == refusal(2, "--out would overwrite the pipeline")
     expect run_command("in -o ./in") == refusal(2, "--out would overwrite the pipeline")
     expect run_command("in -o no/out").exit_code == 3
     expect read_file("in") == two_jobs and read_file("old") == "old"
+  })
+}
+
+test "a circle of waits is refused, with its jobs in order" with scenarios {
+  input = `{"jobs": [{"name": "build", "needs": ["sign"]}, {"name": "sign", "needs": ["build"]}]}`
+  with_tool(() => {
+    expect run_command("--text", input: input)
+      == refusal(1, `the waits go in a circle: "build" waits for "sign" waits for "build"`)
   })
 }
 

@@ -14,7 +14,7 @@ pub data JobJson {
   shard: Text?,
 }
 
-data PipelineJson { title: Text? = none, jobs: List<JobJson> }
+data PipelineJson { title: Text?, platforms: List<Text>?, jobs: List<JobJson> }
 
 JobJson is Json
 PipelineJson is Json
@@ -39,8 +39,13 @@ pub fn job(
 }
 
 // Returns what the command prints for these jobs. It has to succeed, with no message.
-pub fn output_of(options: Str, jobs: [JobJson], title: Str? = none) -> Text {
-  input = json.encode(PipelineJson { title, jobs })
+pub fn output_of(
+  options: Str,
+  jobs: [JobJson],
+  title: Str? = none,
+  platforms: List<Text>? = none,
+) -> Text {
+  input = json.encode(PipelineJson { title, platforms, jobs })
   var result = CommandResult {}
   with_tool(() => result = run_command(options, input: input))
   expect result.exit_code == 0 and result.stderr == ""

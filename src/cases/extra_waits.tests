@@ -2,6 +2,35 @@
 import server/scenarios
 import ./command { job, output_of }
 
+test "one extra wait joins two whole cards, and an implied wait gets none" with scenarios {
+  jobs = [
+    job("build-linux"),
+    job("build-mac"),
+    job("test-linux", needs: ["build-linux"]),
+    job("test-mac", needs: ["build-mac"]),
+    job("publish", needs: ["test-linux", "test-mac", "build-mac"]),
+    job("announce", needs: ["publish", "build-linux"]),
+    job("symbols-linux", needs: ["build-linux", "build-mac"]),
+    job("symbols-mac", needs: ["build-linux", "build-mac"]),
+  ]
+
+  expect output_of("--text", jobs) == """
+    Release pipeline: 8 jobs, 8 pending
+    side by side
+    ├─ in order
+    │  ├─ on each of linux, mac, in order
+    │  │  ├─ ○○ build
+    │  │  └─ ○○ test
+    │  ├─ ○ publish
+    │  └─ ○ announce
+    └─ on each of linux, mac
+       └─ ○○ symbols
+    extra waits
+      build-linux, build-mac → symbols-linux, symbols-mac
+
+    """
+}
+
 test "an extra wait names a batch by its first job and its size" with scenarios {
   jobs = [
     job("build-linux"),

@@ -131,3 +131,49 @@ test "a letter of another script doesn't end a word" with scenarios {
 
     """
 }
+
+test "a file's own platforms are found in any case, and the usual ones aren't" with scenarios {
+  jobs = [job("cook-PS5", :canceled), job("cook-switch", :passed), job("cook-linux", :running)]
+  expect output_of("--text", jobs, title: "Gold master", platforms: ["switch", "ps5"]) == """
+    Gold master: 3 jobs, 1 passed, 1 running, 1 canceled
+    side by side
+    ├─ on each of ps5, switch
+    │  └─ ⊘✓ cook
+    └─ ▶ cook-linux
+
+    """
+}
+
+test "a name may be just a platform and a shard, and de and DE are two shards" with scenarios {
+  jobs = [
+    job("linux/fr", :failed, shard: "fr"),
+    job("linux/de", :passed, shard: "de"),
+    job("linux/DE", :running, shard: "DE"),
+  ]
+
+  expect output_of("--text", jobs) == """
+    Release pipeline: 3 jobs, 1 passed, 1 failed, 1 running
+    for each of DE, de, fr
+    └─ ▶✓✗ * [linux]  FAILED: linux/fr
+
+    """
+}
+
+test "a guessed shard is just the last digits, and isn't in brackets" with scenarios {
+  jobs = [
+    job("python-3.10", :passed),
+    job("python-3.9", :skipped),
+    job("test (1)", needs: ["python-3.9", "python-3.10"]),
+    job("test (2)", needs: ["test (1)"]),
+  ]
+
+  expect output_of("--text --shards", jobs) == """
+    Release pipeline: 4 jobs, 1 passed, 2 pending, 1 skipped
+    in order
+    ├─ for each of 9, 10
+    │  └─ –✓ python-3
+    ├─ ○ test (1)
+    └─ ○ test (2)
+
+    """
+}

@@ -24,3 +24,18 @@ test "an extra wait between right-to-left names points at the job that waits" wi
   jobs = [job(build), job(key), job(check, needs: [build]), job(sign, needs: [build, key])]
   expect output_of("--text", jobs).ends_with("extra waits\n  {marked(key)} → {marked(sign)}\n")
 }
+
+test "an outline marks the right-to-left names among its shards and failures" with scenarios {
+  jobs = [
+    job("repack-{hebrew}", :failed, shard: hebrew),
+    job("repack-{arabic}", :running, shard: arabic),
+    job("repack-Deutsch", :passed, shard: "Deutsch"),
+  ]
+
+  expect output_of("--text", jobs) == """
+    Release pipeline: 3 jobs, 1 passed, 1 failed, 1 running
+    for each of Deutsch, {marked(hebrew)}, {marked(arabic)}
+    └─ ✓✗▶ repack  FAILED: {marked("repack-{hebrew}")}
+
+    """
+}

@@ -43,7 +43,7 @@ test "any other shard keeps its own cards" {
 }
 
 // A slow model of the rule: whether two chains, listed step for step, may fold by shard.
-fn may_fold(before: [List<Bool>], first: [JobId], second: [JobId]) -> Bool {
+fn do_chains_match(before: [List<Bool>], first: [JobId], second: [JobId]) -> Bool {
   for at, a in first {
     b = second[at]
     for other in 0..before.size {
@@ -79,7 +79,9 @@ fn should_share(jobs: [Job], before: [List<Bool>], a: JobId, b: JobId) -> Bool {
     choices += choices.map(pairs => pairs + [(id, twin)])
   }
 
-  choices.any(pairs => may_fold(before, pairs.map(pair => pair.0), pairs.map(pair => pair.1)))
+  choices.any(
+    pairs => do_chains_match(before, pairs.map(pair => pair.0), pairs.map(pair => pair.1))
+  )
 }
 
 test "two jobs share a batch just when some chains around them match" (seed: u32) {

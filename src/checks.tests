@@ -33,15 +33,15 @@ test "a series is real if each job waits for all earlier stages, or in a fold fo
   expect not is_real_block(release.jobs, order, invented, :all_to_all)
 }
 
-fn may_fold(text: Str, cards: Str) -> Bool {
+fn may_fold_platforms(text: Str, cards: Str) -> Bool {
   release = sketch(text)
   nested = Block.series([:parallel([:platform_fold(loose(release, cards))])])
   has_matching_folds(release.jobs, Ordering(release), nested)
 }
 
 test "matching chains may fold, whatever else they wait for" {
-  expect may_fold("a.x a.y b.x<a.x b.y<a.y", "a.x+a.y b.x+b.y")
-  expect may_fold("key a.x a.y b.x<a.x,key b.y<a.y,a.x", "a.x+a.y b.x+b.y")
+  expect may_fold_platforms("a.x a.y b.x<a.x b.y<a.y", "a.x+a.y b.x+b.y")
+  expect may_fold_platforms("key a.x a.y b.x<a.x,key b.y<a.y,a.x", "a.x+a.y b.x+b.y")
 }
 
 test "a fold of chains that don't match is refused" {
@@ -56,7 +56,7 @@ test "a fold of chains that don't match is refused" {
     ("a.x b.x<a.x b.y a.y<b.y", "a.x+a.y b.x+b.y"),        // the opposite order
     ("a.x a.y gate<a.y b.x b.y<gate", "a.x+a.y b.x+b.y"),  // a wait through another job
   )
-  expect not may_fold(text, cards)
+  expect not may_fold_platforms(text, cards)
 }
 
 test "jobs can't share a card outside a fold" {
@@ -72,12 +72,12 @@ test "in a shard fold, each job waits just for its own shard" {
   expect not is_real_block(release.jobs, Ordering(release), :platform_fold(chains), :all_to_all)
 }
 
-fn may_batch(text: Str, cards: Str) -> Bool {
+fn may_fold_shards(text: Str, cards: Str) -> Bool {
   release = sketch(text)
   has_matching_folds(release.jobs, Ordering(release), :shard_fold(loose(release, cards)))
 }
 
-test may_batch {
+test may_fold_shards {
   "k a:1 a:2 b:1<a:1,k b:2<a:2,k", "a:1+a:2 b:1+b:2" => true
   "a:1 b:2", "a:1+b:2"                               => false  // another step
   "a.x:1 x.a:1", "a.x:1+x.a:1"                       => false  // one shard twice
@@ -93,7 +93,7 @@ test may_batch {
 }
 
 test "platforms may fold only if their shards and batches match" {
-  expect not may_fold("a.x:1 a.y:2", "a.x:1+a.y:2")
+  expect not may_fold_platforms("a.x:1 a.y:2", "a.x:1+a.y:2")
 
   release = sketch("a.x:1 a.x:2 a.y:1 a.y:2 a.y:3")
   (jobs, order) = (release.jobs, Ordering(release))
@@ -118,36 +118,31 @@ test "a platform whose shards wait for each other's jobs can't fold with one who
   expect not has_matching_platforms(release.jobs, Ordering(release), cards)
 }
 
-fn may_draw(from: Str, to: Str, pairing: Pairing) -> Bool {
-  release = sketch("a.x a.y a.z b.x b.y b.z c.x c.z")
-  cards = loose(release, "a.x+a.y+a.z b.x+b.y+b.z c.x+c.z").cards()
+fn may_draw(cards: Str, from: Str, to: Str, pairing: Pairing) -> Bool {
+  release = sketch(cards.replace("+", " "))
   arrow = Arrow { from: ids(release, from), to: ids(release, to), pairing }
-  are_drawable(release.jobs, cards, [arrow])
+  are_drawable(release.jobs, loose(release, cards).cards(), [arrow])
+}
+
+const dots = "a.x+a.y+a.z b.x+b.y+b.z c.x+c.z"
+const batches = "a.x:1+a.x:2+a.y:1+a.y:2 b.x+b.y"
+
+test may_draw {
+  dots, "a.y", "b.z", :all_to_all                   => true
+  dots, "a.x+a.y+a.z", "c.x+c.z", :all_to_all       => true
+  dots, "a.x+a.y", "b.z", :all_to_all               => false  // It would be drawn from all of a.
+  dots, "a.x", "b.x+c.x", :all_to_all               => false  // It would only be drawn to b.
+  dots, "a.x+a.y+a.z", "b.x+b.y+b.z", :per_platform => true
+  dots, "a.x+a.z", "c.x+c.z", :per_platform         => true
+  dots, "a.x+a.z", "b.x+b.z", :per_platform         => false  // It would seem to cover y too.
+  dots, "a.x+a.z", "c.z+c.x", :per_platform         => false  // These waits cross platforms.
 }
 
 test may_draw {
-  "a.y", "b.z", :all_to_all                   => true
-  "a.x+a.y+a.z", "c.x+c.z", :all_to_all       => true
-  "a.x+a.y", "b.z", :all_to_all               => false  // It would be drawn from all of a.
-  "a.x", "b.x+c.x", :all_to_all               => false  // It would only be drawn to b.
-  "a.x+a.y+a.z", "b.x+b.y+b.z", :per_platform => true
-  "a.x+a.z", "c.x+c.z", :per_platform         => true
-  "a.x+a.z", "b.x+b.z", :per_platform         => false  // It would seem to cover y too.
-  "a.x+a.z", "c.z+c.x", :per_platform         => false  // These waits cross platforms.
-}
-
-fn may_draw_batches(from: Str, to: Str, pairing: Pairing) -> Bool {
-  release = sketch("a.x:1 a.x:2 a.y:1 a.y:2 b.x b.y")
-  cards = loose(release, "a.x:1+a.x:2+a.y:1+a.y:2 b.x+b.y").cards()
-  arrow = Arrow { from: ids(release, from), to: ids(release, to), pairing }
-  are_drawable(release.jobs, cards, [arrow])
-}
-
-test may_draw_batches {
-  "a.y:1+a.y:2", "b.x", :all_to_all                   => true
-  "a.y:1", "b.x", :all_to_all                         => false
-  "a.x:1+a.y:1", "b.x", :all_to_all                   => false
-  "a.x:1+a.x:2+a.y:1+a.y:2", "b.x+b.y", :per_platform => true
-  "a.x:1+a.y:1", "b.x+b.y", :per_platform             => false
-  "a.x:1+a.x:2", "a.y:1+a.y:2", :per_shard            => false
+  batches, "a.y:1+a.y:2", "b.x", :all_to_all                   => true
+  batches, "a.y:1", "b.x", :all_to_all                         => false
+  batches, "a.x:1+a.y:1", "b.x", :all_to_all                   => false
+  batches, "a.x:1+a.x:2+a.y:1+a.y:2", "b.x+b.y", :per_platform => true
+  batches, "a.x:1+a.y:1", "b.x+b.y", :per_platform             => false
+  batches, "a.x:1+a.x:2", "a.y:1+a.y:2", :per_shard            => false
 }

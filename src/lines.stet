@@ -1,7 +1,9 @@
 // The lines of the picture: rails for the blocks' forks and joins, and the extra arrows.
 import ./blocks { Block, Card }
-import ./layout { Layout, Point, track_pitch }
+import ./geometry { Point }
+import ./layout { Layout, track_pitch }
 import ./routes { Anchor, Route }
+import ./tiles
 
 // The ends and corners of a line, which only goes across or down.
 pub type Line = List<Point>
@@ -45,7 +47,7 @@ fn junction_after(page: Layout, block: Block) -> Point {
 }
 
 fn rail_height(page: Layout, card: Card) -> Int {
-  page.rows[page.grid.cell(card).row].start + layout.title_height / 2
+  page.rows[page.grid.cell(card).row].start + tiles.title_height / 2
 }
 
 fn fork(page: Layout, junction: Point, block: Block) -> List<Line> {
@@ -103,7 +105,7 @@ fn anchor_point(page: Layout, anchor: Anchor) -> Point {
     dot = tile.dots[at]
     return Point {
       x: if anchor.is_incoming { dot.x - 3 } else { dot.x + 3 },
-      y: dot.y + layout.dot_radius + 1,
+      y: dot.y + tiles.dot_radius + 1,
     }
   }
 

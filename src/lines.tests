@@ -1,6 +1,7 @@
 import ./diagram { Diagram }
-import ./layout { Extent, Rect, Tile }
+import ./geometry { Extent, Rect }
 import ./samples { releases_to_draw, sketch }
+import ./tiles { Tile }
 
 fn between(a: Int, b: Int) -> Extent { Extent { start: min(a, b), end: max(a, b) } }
 
@@ -16,7 +17,7 @@ fn cuts(a: Extent, b: Extent) -> Bool { a.start < b.end and b.start < a.end }
 // A line may only enter a card by going straight down from one of its dots or trays.
 fn crosses(piece: Rect, tile: Tile) -> Bool {
   is_from_dot = piece.across.size() == 0 and tile.dots.any(dot => {
-    (piece.across.start - dot.x).abs() == 3 and piece.down.start == dot.y + layout.dot_radius + 1
+    (piece.across.start - dot.x).abs() == 3 and piece.down.start == dot.y + tiles.dot_radius + 1
   })
 
   is_from_tray = piece.across.size() == 0 and tile.trays.any(tray => {

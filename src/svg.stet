@@ -1,16 +1,18 @@
 // Draws a diagram as SVG.
 import markup
 import ./blocks { Pairing }
+import ./captions { Axis }
 import ./diagram { Diagram }
+import ./geometry { Point, Rect, heading_font, line_height, text_width, title_font }
 import ./labels { TitleLimit }
-import ./layout { Axis, Frame, Layout, Point, Rect, Tile, line_height, text_width, title_font }
+import ./layout { Frame, Layout }
 import ./lines { Line }
 import ./pipeline { Job, Pipeline, Status }
+import ./tiles { Tile }
 
 const style: Html = embed "style.html"
 const shard_style: Html = embed "shard_style.html"
 const margin = 22
-const heading_font = 20
 const corner_radius = 6
 
 // A path from a dot's center, so that statuses can be told apart without their colors.
@@ -133,16 +135,16 @@ fn caption(frame: Frame) -> List<Html> {
 fn card(jobs: [Job], tile: Tile) -> Html {
   label = tile.label
   is_folded = tile.card.size > 1
-  (middle, baseline) = (tile.rect.across.middle(), tile.rect.down.start + layout.title_baseline)
+  (middle, baseline) = (tile.rect.across.middle(), tile.rect.down.start + tiles.title_baseline)
   var parts: List<Html> = [
     box(if label.dots.has(:failed) { "card alarm" } else { "card" }, tile.rect, 6),
   ]
   if is_folded {
     parts.push(text("name centered", middle, baseline, label.title))
   } else {
-    x = tile.dots[0].x + 13
+    x = tile.rect.across.start + tiles.title_indent
     parts.push(text("name", x, baseline, label.title))
-    if labels.aside(jobs[tile.card[0]]) is some(aside) {
+    if tile.aside is some(aside) {
       parts.push(text("caption", x + text_width("{label.title} ", title_font), baseline, aside))
     }
   }
@@ -160,7 +162,7 @@ fn card(jobs: [Job], tile: Tile) -> Html {
 
   for at, center in tile.dots {
     if is_folded {
-      parts.push(text("number", center.x, center.y - 10, tile.tags[at]))
+      parts.push(text("number", center.x, center.y - tiles.tag_rise, tile.tags[at]))
     }
 
     parts.push(dot(center, jobs[tile.card[at]].name, label.dots[at]))
@@ -172,7 +174,7 @@ fn card(jobs: [Job], tile: Tile) -> Html {
 fn dot(center: Point, name: Str, status: Status) -> Html {
   """
     <g><title>{name}: {status.name}</title>
-    <circle class='{status.name}' cx='{center.x}' cy='{center.y}' r='{layout.dot_radius}'/>
+    <circle class='{status.name}' cx='{center.x}' cy='{center.y}' r='{tiles.dot_radius}'/>
     <path class='mark' d='M{center.x} {center.y}{mark(status)}'/></g>
 
     """

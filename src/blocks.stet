@@ -81,16 +81,6 @@ pub fn Block.map_cards(self, change: fn(Card) -> Card) -> Block {
   }
 }
 
-// Returns the platform folds and the shard folds, each before those inside it.
-pub fn Block.folds(self) -> List<Block> {
-  match self {
-    :card(_) => []
-    :shard_fold(_) => [self]
-    :platform_fold(inner) => [self] + inner.folds()
-    :series(parts) | :parallel(parts) => parts.flat_map(part => part.folds())
-  }
-}
-
 pub type Side = start | finish
 
 // Returns the cards that the block starts with, or finishes with.

@@ -1,6 +1,6 @@
 import ./diagram { Diagram }
 import ./plans { Plan }
-import ./samples { all_orderings, formula, random_release, sketch }
+import ./samples { all_folds, all_orderings, formula, random_release, sketch }
 
 fn folded(text: Str) -> Text {
   release = sketch(text)
@@ -48,7 +48,7 @@ test "in any fold, each platform has the same steps in the same order" (seed: u3
   release = random_release(seed)
   jobs = release.jobs
   before = all_orderings(release.needs())
-  for row in Diagram(release).root.folds() {
+  for row in all_folds(Diagram(release).root) {
     cards = row.cards()
     platforms = cards[0].filter_map(id => jobs[id].platform)
     expect Set.of(platforms).size == cards[0].size and platforms.size > 1

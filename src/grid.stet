@@ -2,6 +2,7 @@
 import graph
 import ./blocks { Block, Card, CardIndex }
 import ./diagram { Diagram }
+import ./geometry { Extent }
 import ./pipeline { Job }
 
 pub data Cell { row: Size, column: Size }
@@ -67,4 +68,10 @@ pub fn Grid.cell(self, card: Card) -> Cell { @cells[@index.card_of(card[0])] }
 pub fn Grid.columns_of(self, block: Block) -> (Size, Size) {
   columns = block.cards().map(card => @cell(card).column).sorted()
   (columns[0], columns[columns.size - 1])
+}
+
+// Returns how far across the picture a block's cards reach, given where each column is.
+pub fn Grid.extent_of(self, block: Block, columns: [Extent]) -> Extent {
+  (first, last) = @columns_of(block)
+  Extent { start: columns[first].start, end: columns[last].end }
 }

@@ -1,4 +1,5 @@
-import ./samples { releases_to_draw, sketch }
+import ./geometry { Rect, line_height, small_font }
+import ./samples { all_folds, releases_to_draw, sketch }
 import ./tiles { dot_radius }
 
 fn overlap(a: Rect, b: Rect) -> Bool {
@@ -19,11 +20,11 @@ test "cards and frames keep apart, and a frame holds just its own fold" (seed: u
     )
   }
 
-  folds = drawn.root.folds()
+  folds = all_folds(drawn.root)
   for at, fold in folds {
     rect = layout.frames[at].rect
     for other, outer in layout.frames[..at] {
-      if folds[other].folds().has(fold) {
+      if all_folds(folds[other]).has(fold) {
         expect outer.rect.across.start < rect.across.start
           and rect.across.end < outer.rect.across.end
         expect outer.rect.down.start + outer.caption.size * line_height < rect.down.start

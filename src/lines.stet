@@ -1,15 +1,15 @@
 // The lines of the picture: rails for the blocks' forks and joins, and the extra arrows.
 import ./blocks { Block, Card }
+import ./frames
 import ./geometry { Point }
-import ./layout { Layout, track_pitch }
+import ./layout { Layout, junction_distance, track_pitch }
 import ./routes { Anchor, Route }
 import ./tiles
 
 // The ends and corners of a line, which only goes across or down.
 pub type Line = List<Point>
 
-const turn_distance = 17      // from a stage's cards to where its rails fork or join
-const junction_distance = 25  // from a stage's cards to the point that all its rails go on to
+const turn_distance = 17  // from a stage's cards to where its rails fork or join
 
 // Returns the points where the whole pipeline starts and finishes.
 pub fn terminals(page: Layout, root: Block) -> List<Point> {
@@ -42,7 +42,7 @@ fn rails_within(page: Layout, block: Block) -> List<Line> {
 }
 
 fn junction_after(page: Layout, block: Block) -> Point {
-  x = layout.extent_of(page.grid, page.columns, block).end + junction_distance
+  x = page.grid.extent_of(block, page.columns).end + junction_distance
   Point { x, y: rail_height(page, block.cards()[0]) }
 }
 
@@ -51,7 +51,7 @@ fn rail_height(page: Layout, card: Card) -> Int {
 }
 
 fn fork(page: Layout, junction: Point, block: Block) -> List<Line> {
-  turn = layout.extent_of(page.grid, page.columns, block).start - turn_distance
+  turn = page.grid.extent_of(block, page.columns).start - turn_distance
   block.cards_at(:start).map(card => {
     x = page.columns[page.grid.cell(card).column].start
     dogleg(junction, turn, Point { x, y: rail_height(page, card) })
@@ -59,7 +59,7 @@ fn fork(page: Layout, junction: Point, block: Block) -> List<Line> {
 }
 
 fn join(page: Layout, block: Block) -> List<Line> {
-  turn = layout.extent_of(page.grid, page.columns, block).end + turn_distance
+  turn = page.grid.extent_of(block, page.columns).end + turn_distance
   junction = junction_after(page, block)
   block.cards_at(:finish).map(card => {
     x = page.columns[page.grid.cell(card).column].end
@@ -78,7 +78,7 @@ pub fn arrow(page: Layout, route: Route) -> Line {
   for track in route.tracks {
     offset = (track.number + 1) * track_pitch
     match track.gap {
-      :channel(row) => corner.y = page.rows[row].end + layout.frame_padding + offset
+      :channel(row) => corner.y = page.rows[row].end + frames.padding + offset
       :gutter(column) =>
         corner.x = page.columns[column].start - turn_distance - track_pitch / 2 - offset
     }

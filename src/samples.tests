@@ -57,6 +57,15 @@ pub fn has_n_shape(before: [List<Bool>]) -> Bool {
   })
 }
 
+// Returns the platform folds and the shard folds, each before those inside it.
+pub fn all_folds(block: Block) -> List<Block> {
+  match block {
+    :card(_) => []
+    :platform_fold(inner) | :shard_fold(inner) => [block] + all_folds(inner)
+    :series(parts) | :parallel(parts) => parts.flat_map(part => all_folds(part))
+  }
+}
+
 // Writes a series as a b, a parallel block as (a | b), a platform fold as [a.x+a.y], and a shard
 // fold as <a:1+a:2>.
 pub fn formula(release: Pipeline, block: Block) -> Text {

@@ -3,9 +3,10 @@ import markup
 import ./blocks { Pairing }
 import ./captions { Axis }
 import ./diagram { Diagram }
+import ./frames { Frame }
 import ./geometry { Point, Rect, heading_font, line_height, text_width, title_font }
 import ./labels { TitleLimit }
-import ./layout { Frame, Layout }
+import ./layout { Layout }
 import ./lines { Line }
 import ./pipeline { Job, Pipeline, Status }
 import ./tiles { Tile }
@@ -125,7 +126,7 @@ fn body(jobs: [Job], diagram: Diagram, page: Layout) -> List<Html> {
 }
 
 fn caption(frame: Frame) -> List<Html> {
-  x = frame.rect.across.start + layout.frame_padding
+  x = frame.rect.across.start + frames.padding
   class = if frame.axis == :shard { "shard_caption" } else { "caption" }
   List.filled_by(frame.caption.size, at => {
     text(class, x, frame.rect.down.start + (at + 1) * line_height, frame.caption[at])

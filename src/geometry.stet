@@ -2,7 +2,7 @@
 import unicode
 
 // Text is measured before a browser sets it, so these have to match style.html and
-// shard_style.html.
+// shard_style.html. A test in svg.tests compares them.
 pub const heading_font = 20
 pub const title_font = 12
 pub const small_font = 11

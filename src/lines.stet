@@ -109,6 +109,7 @@ fn anchor_point(page: Layout, anchor: Anchor) -> Point {
     }
   }
 
+  // Both insets are less than tiles.stet's `dot_margin`, so the arrow isn't taken for a dot's.
   inset = if anchor.pairing == :all_to_all { 9 } else { 19 }
   across = tile.rect.across
   Point {

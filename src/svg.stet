@@ -12,8 +12,16 @@ import ./pipeline { Job, Pipeline, Status }
 import ./tiles { Tile }
 
 const style: Html = embed "style.html"
+
+// These rules are apart so that a picture with no shard fold carries none of them. Both files go
+// into the picture as they are, so a comment in either would too.
 const shard_style: Html = embed "shard_style.html"
+
 const margin = 22
+const heading_baseline = 38
+const key_baseline = 62
+const key_pitch = 20   // from one line of the key to the next
+const key_indent = 38  // from the start of an entry in the key, past its swatch, to its words
 const corner_radius = 6
 
 // A path from a dot's center, so that statuses can be told apart without their colors.
@@ -61,9 +69,9 @@ pub fn render(pipeline: Pipeline, diagram: Diagram, limit: TitleLimit? = none) -
 
 // Returns the title and the key, and the room that they take.
 fn header(pipeline: Pipeline, diagram: Diagram, page: Layout) -> (List<Html>, Point) {
-  var parts: List<Html> = [text("heading", margin, 38, pipeline.title)]
+  var parts: List<Html> = [text("heading", margin, heading_baseline, pipeline.title)]
   total = pipeline.jobs.size.with_noun("job", "jobs")
-  var x = margin + text_width(total, title_font), y = 62
+  var x = margin + text_width(total, title_font), y = key_baseline
   parts.push(text("key", margin, y, total))
   for status in Status.all.filter(each => pipeline.count(each) > 0) {
     // The swatches are square, so that every dot in the picture is a job.
@@ -72,27 +80,27 @@ fn header(pipeline: Pipeline, diagram: Diagram, page: Layout) -> (List<Html>, Po
     )
     parts.push("<path class='mark' d='M{x + 25} {y - 4}{mark(status)}'/>")
     words = "{pipeline.count(status)} {status.name}"
-    parts.push(text("key", x + 38, y, words))
-    x += 38 + text_width(words, title_font)
+    parts.push(text("key", x + key_indent, y, words))
+    x += key_indent + text_width(words, title_font)
   }
 
   var right = max(x, margin + text_width(pipeline.title, heading_font))
   for axis in Axis.all.filter(each => page.has_frame(each)) {
-    y += 20
+    y += key_pitch
     words = "each {axis.name} runs this part on its own"
     class = frame_class(axis)
     parts.push("<rect class='{class}' x='{margin}' y='{y - 11}' width='30' height='14' rx='4'/>")
-    parts.push(text("key", margin + 38, y, words))
-    right = max(right, margin + 38 + text_width(words, title_font))
+    parts.push(text("key", margin + key_indent, y, words))
+    right = max(right, margin + key_indent + text_width(words, title_font))
   }
 
   for pairing in Pairing.all.filter(each => diagram.arrows.any(arrow => arrow.pairing == each)) {
-    y += 20
+    y += key_pitch
     words = meaning(pairing, page.has_frame(:shard))
     parts.push("<path class='arrow {pairing.name}' d='M{margin} {y - 4}h24'/>")
     parts.push("<path class='arrowhead' d='M{margin + 30} {y - 4}l-7-3.5v7z'/>")
-    parts.push(text("key", margin + 38, y, words))
-    right = max(right, margin + 38 + text_width(words, title_font))
+    parts.push(text("key", margin + key_indent, y, words))
+    right = max(right, margin + key_indent + text_width(words, title_font))
   }
 
   (parts, Point { x: right + margin, y: y + 10 })

@@ -22,6 +22,21 @@ test "each status has a mark of its own, and a color" {
   for status in Status.all { expect style.xml().contains("\n.{status.name} \{ fill: #") }
 }
 
+// Returns the size of font that the style sheets give to a selector.
+fn font_size(selector: Str) -> Int? {
+  sheets = style.xml() + shard_style.xml()
+  rule = try sheets.lines().first_where(line => line.starts_with("{selector} \{ font"))
+  (try rule.cut(':').1).cut_text("px").0.trim().to_int()
+}
+
+test "text is measured in the fonts that the style sheets set it in" {
+  expect font_size("text") == title_font and font_size(".heading") == heading_font
+  expect font_size(".number") == geometry.tag_font
+  for class in [".caption", ".shard_caption", ".failure", ".platform"] {
+    expect font_size(class) == geometry.small_font
+  }
+}
+
 test "names can't add markup" {
   release = pipeline.parse(`{"title": "<script>", "jobs": [{"name": "<script>&"}]}`)
   picture = render(release, Diagram(release))

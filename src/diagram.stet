@@ -38,12 +38,15 @@ pub fn Diagram.new(pipeline: Pipeline) -> Diagram {
   order = Ordering(pipeline)
   root = folding.fold_platforms(pipeline.jobs, order, nesting.nest(pipeline.jobs, order))
   diagram = Diagram { root, arrows: arrows.needed(pipeline.jobs, order, root) }
-  if not diagram.is_true_to(pipeline) { panic("the diagram doesn't match its pipeline") }
+  if not diagram.is_true_to(pipeline, order) { panic("the diagram doesn't match its pipeline") }
   diagram
 }
 
-fn Diagram.is_true_to(self, pipeline: Pipeline) -> Bool {
-  order = Ordering(pipeline)
+// The check can share the `order` that the diagram was made from, since an Ordering can't be
+// changed and is proved to hold just the waits that its needs imply.
+fn Diagram.is_true_to(self, pipeline: Pipeline, order: Ordering) -> Bool {
+  proved require order.needs == pipeline.needs()
+
   checks.has_one_dot_each(@root.cards(), pipeline.jobs.size)
     and ordering.is_same_ordering(@shown_needs(pipeline.jobs), pipeline.needs())
     and checks.is_real_block(pipeline.jobs, order, @root, :all_to_all)

@@ -104,11 +104,13 @@ test "nor do the file's order, repeated waits or implied ones" (seed: u32) {
   expect shape(source) == original
 }
 
+fn Diagram.passes(self, release: Pipeline) -> Bool { @is_true_to(release, Ordering(release)) }
+
 test "the check refuses a lost or invented wait, and a lost or repeated job" {
   release = sketch("a b c<a")
   (a, b, c) = (Block.card([0]), Block.card([1]), Block.card([2]))
   right = Diagram { root: :parallel([a, b, c]), arrows: [Arrow { from: [0], to: [2] }] }
-  expect right.is_true_to(release)
+  expect right.passes(release)
 
   wrong = each(
     Block.parallel([a, b, c]),
@@ -118,13 +120,13 @@ test "the check refuses a lost or invented wait, and a lost or repeated job" {
     Block.parallel([:series([a, c]), a]),
     Block.parallel([:series([a, c]), b, b]),
   )
-  expect not Diagram { root: wrong, arrows: [] }.is_true_to(release)
+  expect not Diagram { root: wrong, arrows: [] }.passes(release)
 }
 
 test "the check refuses a fold of different steps, though its ordering is right" {
   folded = Diagram { root: :platform_fold(:card([0, 1])), arrows: [] }
-  expect folded.is_true_to(sketch("a.x a.y"))
-  expect not folded.is_true_to(sketch("a.x b.y"))
+  expect folded.passes(sketch("a.x a.y"))
+  expect not folded.passes(sketch("a.x b.y"))
 }
 
 test "the check refuses one arrow from two cards, though its ordering is right" {
@@ -133,5 +135,5 @@ test "the check refuses one arrow from two cards, though its ordering is right" 
     arrows: [Arrow { from: [0, 1], to: [2] }],
   }
 
-  expect not drawn.is_true_to(sketch("a b c<a,b"))
+  expect not drawn.passes(sketch("a b c<a,b"))
 }

@@ -41,7 +41,7 @@ pub fn of(jobs: [Job], card: Card, limit: TitleLimit? = none) -> Label {
 
   dots = card.map(id => jobs[id].status)
   title = card_title(jobs, card, limit)
-  if card is [only] and title == isolate(jobs[only].name) {
+  if card.size == 1 and not is_shortened(jobs, card, limit) {
     return Label { title, dots, failures: [] }
   }
 
@@ -54,26 +54,31 @@ pub fn aside(job: Job) -> Text? {
   if job.unnamed.is_empty() { none } else { "[{list(job.unnamed)}]" }
 }
 
+// Returns what a card's title says before it's shortened: a single job's name, or else the step.
+fn subject(jobs: [Job], card: Card) -> Str {
+  if card.size == 1 { jobs[card[0]].name } else { jobs[card[0]].step }
+}
+
 pub fn is_shortened(jobs: [Job], card: Card, limit: TitleLimit?) -> Bool {
-  first = jobs[card[0]]
-  whole = if card.size == 1 { first.name } else { first.step }
-  shorten(whole, limit) != whole
+  limit is some(most) and subject(jobs, card).char_count() > most
 }
 
 fn card_title(jobs: [Job], card: Card, limit: TitleLimit?) -> Text {
+  title = isolate(shorten(subject(jobs, card), limit))
+  if shared_variant(jobs, card) is some(variant) { "{title} [{isolate(variant)}]" } else { title }
+}
+
+// Returns the platform or the shard that all of a folded card's jobs have.
+fn shared_variant(jobs: [Job], card: Card) -> Str? {
+  if card.size == 1 { return none }
   first = jobs[card[0]]
-  if card.size == 1 { return isolate(shorten(first.name, limit)) }
-
-  step = isolate(shorten(first.step, limit))
   if first.platform is some(platform) and card.all(id => jobs[id].platform == first.platform) {
-    return "{step} [{isolate(platform)}]"
+    return platform
   }
 
-  if first.shard is some(shard) and card.all(id => jobs[id].shard == first.shard) {
-    return "{step} [{isolate(shard)}]"
-  }
+  if first.shard is some(shard) and card.all(id => jobs[id].shard == first.shard) { return shard }
 
-  step
+  none
 }
 
 // Whether `short` has the start of `whole`, `…` and its end, with any odd character in the start.

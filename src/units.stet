@@ -30,21 +30,29 @@ pub fn Units.new(jobs: [Job], order: Ordering) -> Units {
 // All of a batch has the same outside waits, so its first job stands for it.
 fn leaders(block: Block) -> List<JobId> { block.cards().map(card => card[0]).sorted() }
 
+fn first_job(block: Block) -> JobId { leaders(block)[0] }
+
 // Puts units in the order of their first jobs, but goes by rank where only shards tell those apart.
 fn numbered(jobs: [Job], order: Ordering, take all: List<Block>) -> List<Block> {
-  all.sort_by_int(block => leaders(block)[0])
-  runs = all.chunks_by(block => {
-    id = leaders(block)[0]
-    (jobs[id].step, jobs[id].platform, if jobs[id].shard is none { id } else { -1 })
-  })
+  all.sort_by_int(block => first_job(block))
+  firsts = all.map(block => first_job(block))
+  var runs = List<List<Block>>()
+  for at, block in all {
+    if at == 0 or not are_shards_of_a_step(jobs[firsts[at - 1]], jobs[firsts[at]]) { runs.push([]) }
+    runs[runs.size - 1].push(block)
+  }
 
   // Going by the count of earlier cards first keeps each unit after those that it waits for.
   ranked = ranks.of(jobs, order, all)
   among = BitSet.of(ranked.keys())
-  runs.list().flat_map(run => run.sorted_by(block => {
-    id = leaders(block)[0]
+  runs.flat_map(run => run.sorted_by(block => {
+    id = first_job(block)
     (order.earlier[id].count_shared(among), ranked.get(id) else panic("each card has a rank"))
   }))
+}
+
+fn are_shards_of_a_step(a: Job, b: Job) -> Bool {
+  a.shard is not none and b.shard is not none and a.step == b.step and a.platform == b.platform
 }
 
 fn classify(jobs: [Job], all: [Block]) -> List<Unit> {

@@ -1,13 +1,18 @@
 # Release Pipeline Blocks
 
-Draws a release pipeline as nested forks and joins. Chains that differ only by platform or shard
-fold into one row of status dots, and waits that won't fit the nesting become extra arrows.
+A release pipeline can have hundreds of build, test and publishing jobs, each of which waits for
+others. This command draws one so that you can take it in at a glance. It shows which jobs run one
+after another and which run side by side, and it folds the same work on several platforms into one
+row of status dots. It makes a picture in SVG, or an outline in plain text.
+
+## Running it
+
+Build the command, and ask for the outline of a small pipeline:
 
     stet build
-    tmp/main examples/release.json -o tmp/release.svg    # 139 jobs, as 43 cards and 6 arrows
     tmp/main examples/small.json --text
 
-The last command prints an outline in place of the SVG:
+It prints this:
 
     Version 1.0: 12 jobs, 8 passed, 1 failed, 1 running, 2 skipped
     in order
@@ -23,67 +28,94 @@ The last command prints an outline in place of the SVG:
     extra waits
       build-linux → docs
 
-With no file it reads standard input, and with no `-o` it prints. It exits with 1 for a mistake in
-the pipeline, 2 for a wrong option or unreadable input, and 3 if it can't write. A thousand jobs
-usually take under a second. But time grows with the cube of a deep tangle's size, as when each job
-of one long chain waits for its twin in another. The worst that we could devise take about 1 second
-for 300 jobs, 5 for 600 and 22 for 1,000. Those times are for jobs with no platform. With one, a
-deep tangle can take three times as long or more. A shard fold counts as one job in a tangle, so six
-platforms with 1,000 shards and 500 locales, or 12,500 jobs, take under 2 seconds.
+After `checkout`, three platforms each build, test and package, and `publish` waits for them all.
+The tests failed on Windows. The last line says that `docs` also waits for the Linux build.
+
+Without `--text`, you get the picture. This saves one of a larger release, with 139 jobs, for you
+to open in a browser:
+
+    tmp/main examples/release.json -o tmp/release.svg
+
+With no file the command reads standard input, and with no `-o` it prints. It exits with 1 for a
+mistake in the pipeline, 2 for a wrong option or unreadable input, and 3 if it can't write.
 
 ## The input
+
+A pipeline is a JSON file that lists the jobs, and the jobs that each one needs:
 
 ```json
 {
   "title": "Version 1.0",
-  "platforms": ["linux", "ps5"],
   "jobs": [
     {"name": "build-linux", "status": "passed"},
-    {"name": "build-ps5", "status": "failed"},
-    {"name": "publish", "needs": ["build-linux", "build-ps5"]}
+    {"name": "build-mac", "status": "failed"},
+    {"name": "publish", "needs": ["build-linux", "build-mac"]}
   ]
 }
 ```
 
 Only `jobs` and each `name` are required. A status is `passed`, `failed`, `running`, `pending` (the
-default), `skipped` or `canceled`. A job's platform is whichever `platforms` are words of its name,
-as in `build-linux-arm64` or `test (windows, x64)`. Without that list, the usual systems and
-processors at the top of src/naming.stet are used. Any Unicode punctuation or space ends a word,
-so `构建（linux）` and `build—linux` have a platform, but `构建linux` doesn't.
+default), `skipped` or `canceled`.
 
-A job may also state its `platform`, `shard` and `step`. A locale is just a shard:
+A job's *platform* is found among the words of its name, and the rest of the name is its *step*. So
+`build-linux` is the step `build` on `linux`, and `test (windows, x64)` is `test` on `windows-x64`.
+The command knows the usual systems and processors, which are at the top of src/naming.stet. To use
+your own in their place, add a list such as `"platforms": ["switch", "ps5"]` beside the title.
+
+A *shard* is one of several copies of a step on one platform, such as a slice of the tests or a
+locale. A job may state its `shard`, and also its `platform` and `step` if its name doesn't give
+them:
 
 ```json
 {"name": "Xcode repack", "platform": "macos-14", "shard": "pt-BR", "step": "repack"}
 ```
 
-A stated platform is lower-cased, and no other is looked for. Shards and steps keep their case. An
-unstated step is the name without the platform, and then without the shard's last whole-word
-occurrence. But where a stated shard is all digits, and is the N of `N/M` or `N of M` in the name,
-that whole phrase comes out, or the last if there are several. N and M are whole words of digits. So
-`rspec 4/4` and `rspec (4 of 4)`, with the shard `4`, have the step `rspec`.
+NOTES.md has the fine points of how a name is split.
 
-A platform's word that's wholly inside a stated shard's last whole-word occurrence in the name
-belongs to the shard, whether or not the platform is stated. So `repack-mac-ja-JP-mac` with the
-shard `ja-JP-mac` is `repack` on `mac`, and `apk-x86` with the shard `x86` has no platform.
+## Reading the diagram
 
-With `--shards`, a job that states neither shard nor step takes as its shard the whole word of
-digits that ends its name once the platform is out, as in `test-linux-3` or `test-3-linux`. That's
-a guess, so state the shard or the step where it goes wrong:
-- It finds no locale, and nothing in `test3`, `test (3)` or `test-3-slow`.
-- It takes any final number, so `node-18` and `node-20` become shards of `node`.
-- It takes only the last digits, so `python-3.10` is shard 10 of `python-3`, and `test 1/4` is shard
-  4 of `test 1`.
+The picture and the outline show the same things:
+- A *dot* is one job, and shows its status.
+- A *card* is a box in the picture, or a line of dots in the outline. It has one job, or the jobs of
+  one step.
+- A *block* is some cards or smaller blocks that run in order, or that run side by side.
+- A *chain* is a block whose jobs are all on one platform, or all in one shard.
+- A *fold* draws matching chains as one, so each of its cards has a dot for each platform or shard.
+  A folded card's title is its step, with any platform or shard that all its jobs share in brackets.
+- A *batch* is one platform's shards on a card.
+- A *tangle* is a set of jobs whose waits can't all be shown by blocks. It's cut into blocks that
+  run side by side, and a wait that's left over is an *extra wait*, which is drawn as an arrow.
+
+In the picture:
+- Gray lines run from left to right. A card waits for all the cards whose lines lead to it.
+- A failed job is named in red, and hovering over any dot names its job.
+- A blue frame is a platform fold. Its caption numbers the platforms, and each follows the lines
+  inside it on its own.
+- A yellow frame is a shard fold, and each shard follows the lines inside it on its own. A dot has
+  its shard above it or, if the shards are long, a number that the caption explains. Where a card
+  has several batches, each is in a box that names its platform.
+- A solid purple arrow is an extra wait, for the one dot, boxed batch or whole card that it touches.
+  A dashed one joins all the jobs within each platform that its two cards share.
+
+In the outline:
+- The dots are ✓ passed, ✗ failed, ▶ running, ○ pending, – skipped and ⊘ canceled.
+- A platform fold begins with "on each of", and a shard fold with "for each of". Their dots come in
+  the order of those lists, by platform and then by shard, with a `|` between batches.
+- In an extra wait, every job on the right waits for every job on the left, unless the line ends
+  with "(each on its own platform)". A batch is written there as its first job and its size.
+- Where a name in an extra wait might not lead you to its dot, the card lists its jobs in the order
+  of its dots, as in `○○ build  JOBS: job 1, job 2`.
 
 ## Shards
 
-Chains fold by shard, even inside a tangle, if they run side by side on one platform or none, each
-in a different shard, with the same steps in the same order. Step for step, they also have to wait
-for and be awaited by the same outside jobs. Any other shard keeps its own cards, and so do chains
-that are tangled inside (see NOTES.md). One platform's shards on a card are a *batch*. Platforms
-then fold where their shards and batches match too.
+If your shards are numbered, you don't have to state them. With `--shards`, a job that states
+neither shard nor step takes as its shard the whole word of digits that ends its name once the
+platform is out, as in `test-linux-3` or `test-3-linux`. This example has both numbered shards and
+stated locales:
 
     tmp/main examples/shards.json --shards --text
+
+It prints this:
 
     Version 2.0: 20 jobs, 14 passed, 1 failed, 2 running, 3 pending
     side by side
@@ -102,46 +134,37 @@ then fold where their shards and batches match too.
     extra waits
       test-linux-1 (batch of 3) → coverage
 
+Chains fold by shard, even inside a tangle, if they run side by side on one platform or none, each
+in a different shard, with the same steps in the same order. Step for step, they also have to wait
+for and be awaited by the same outside jobs. Any other shard keeps its own cards, and so do chains
+that are tangled inside. Platforms then fold where their shards and batches match too.
+
+`--shards` only guesses, so state the shard or the step where it goes wrong:
+- It finds no locale, and nothing in `test3`, `test (3)` or `test-3-slow`.
+- It takes any final number, so `node-18` and `node-20` become shards of `node`.
+- It takes only the last digits, so `python-3.10` is shard 10 of `python-3`, and `test 1/4` is shard
+  4 of `test 1`.
+
 ## Long titles
 
 One long name widens its whole column. With `--shorten N`, where N is a whole number from 5 to
 1,000, a card's title of more than N characters becomes exactly N, in the picture and the outline
 alike. It keeps its start and its end, with `…` between, and the start gets any odd character. So at
 12, `generate-release-checksums` becomes `genera…ksums`.
-- A character is a Unicode code point. Spaces count, and aren't trimmed, though a browser shows a
-  run of spaces in a title as one.
-- On a folded card, only the step is measured. A platform or shard that's added in brackets stays
-  whole, on any card. So do the pipeline's title, the lists of platforms and shards, and extra waits.
-- Cards narrow to fit, and hovering over a dot still gives its job's whole name.
-- A failed job is still named in full: in red below the shortened title, or after `FAILED:` in the
-  outline. So its card stays wide enough for that name.
-- Blocks, folds, arrows, dots and their order don't change, even if two titles come to look alike.
 
-## Reading the picture
+Cards narrow to fit, and hovering over a dot still gives its job's whole name. A failed job is still
+named in full, in red below the shortened title or after `FAILED:` in the outline, so its card stays
+wide enough for that name. NOTES.md says just what's measured.
 
-- Gray lines run from left to right. A card waits for all the cards whose lines lead to it.
-- A blue frame is a platform fold. Its caption numbers the platforms, and each follows the lines
-  inside it on its own. A failed job is named in red, and hovering over any dot names its job.
-- A yellow frame is a shard fold, and each shard follows the lines inside it on its own. A dot has
-  its shard above it or, if the shards are long, a number that the caption explains. Where a card
-  has several batches, each is in a box that names its platform.
-- A folded card's title is its step, with the platform or shard that all its jobs share, if any.
-- A solid purple arrow is an extra wait, for the one dot, boxed batch or whole card that it touches.
-- A dashed one joins all the jobs within each platform that its two cards share.
+## How long it takes
 
-In the outline, the dots are ✓ passed, ✗ failed, ▶ running, ○ pending, – skipped and ⊘ canceled, and
-a fold's come in the order that it lists its platforms and then its shards, with a `|` between
-batches. In an extra wait, every job on the right waits for every job on the left, unless the line
-ends with "(each on its own platform)". A batch is written there as its first job and its size.
+A thousand jobs usually take under a second. A shard fold counts as one job in a tangle, so six
+platforms with 1,000 shards and 500 locales, or 12,500 jobs, take under 2 seconds.
 
-Where a name in an extra wait might not lead to its dot, the card lists all its jobs in the order of
-its dots, as in `○○ build  JOBS: job 1, job 2`. That's on a card with a job that an extra wait
-names, if its title is shortened, or if it's folded and one of its jobs either has a name that
-doesn't spell out its step, platform and shard, or has the same three as another job.
-
-Captions, lists and extra waits run from left to right in both outputs, whatever the script. To keep
-them so in a browser, text with right-to-left letters may get an invisible mark (U+200E) on each
-side. The marks don't count toward `--shorten`.
+But time grows with the cube of a deep tangle's size, as when each job of one long chain waits for
+its twin in another. For jobs with no platform, the worst that we could devise take about 1 second
+for 300 jobs, 5 for 600 and 22 for 1,000. With a platform, a deep tangle can take three times as
+long or more.
 
 ## What's proved, checked and tested
 
@@ -162,7 +185,8 @@ diagram passes is only tested.
 - It has one dot for each of the card's jobs, with that job's status.
 - It names each failed job in full, even if its title is shortened.
 - The name or step in its title is whole, unless it's over the `--shorten` limit. Then it's cut to
-  exactly that many characters, as "Long titles" describes. Any direction marks go outside it.
+  exactly that many characters, as "Long titles" describes. Any invisible marks that keep
+  right-to-left text in order go outside it.
 
 **Only tested.** The check and the proofs start from the pipeline as it was read, and stop at the
 diagram and its labels. The rest is tested, mostly on generated pipelines:
@@ -171,8 +195,8 @@ diagram and its labels. The rest is tested, mostly on generated pipelines:
 - The SVG and the outline show the diagram's waits, dots and failures. The tests read them back from
   both, for up to about 1,000 jobs, whose names spell out their steps, platforms and shards.
 - Each name in an outline's extra wait leads to just its own dots, even if names hide their parts or
-  titles are shortened, and no other card lists its jobs. That leaves out names that could be split
-  in two ways (rule 12 in NOTES.md).
+  titles are shortened, and just the cards that NOTES.md describes list their jobs. That leaves out
+  names that could be split in two ways (rule 12 in NOTES.md).
 - Matching chains do fold, whether they nest, are tangled inside, or all wait for the same other
   jobs. Where a stray wait sets one apart, it folds only if it's left side by side with the rest.
 - Matching shards do fold, as a slow model of the rule says, and their dots are in order.
@@ -186,5 +210,23 @@ diagram and its labels. The rest is tested, mostly on generated pipelines:
 - Right-to-left names move nothing else on their line. test/reading_order.py asks a model of how
   browsers order text, and not a browser.
 - Cards don't overlap, and no line crosses one.
-- `--out` doesn't leave a part of a diagram, or replace the pipeline's own file. But it can't
-  recognize that file if it comes through a pipe or `<>`, as in `cat in | tmp/main -o in`.
+- `--out` doesn't leave a part of a diagram, or replace a file that it can tell is the pipeline.
+
+To check all of this, run `stet prove --thorough`, and then `stet test --thorough --scripts`.
+
+## Finding your way in the code
+
+src/main.stet is the command, and a pipeline goes through the other modules in this order:
+
+| Stage | Start at | It uses |
+|-|-|-|
+| Read the file, and split each name | pipeline | naming, shards, words |
+| Fold shards | units | batching, ranks |
+| Nest the blocks, and cut the tangles | nesting | ordering, splits, tangles, blocks |
+| Fold platforms, choose arrows, and check it all | diagram | folding, arrows, checks |
+| Write the outline | outline | labels, direction |
+| Or lay out the picture | layout | grid, routes, tiles, captions, frames, geometry |
+| And draw it | svg | lines |
+
+A module's tests are beside it. Those in src/cases/ give whole pipelines to the command, and the
+scripts in test/ try the built program. NOTES.md has the rules that a change has to keep.
